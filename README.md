@@ -1,0 +1,3 @@
+# seriate
+
+Orders undated cemetery sections by the rise and fall of their gravestone styles.

@@ -1,0 +1,27 @@
+// The command line. This is the only module that reads or writes anything.
+import cli
+import io
+import system
+import ./survey
+
+// Orders cemetery sections by the rise and fall of their gravestone styles.
+data Options {
+  file: cli.FileOrDash,  // a CSV file with the columns section, year and one for each style, or -
+}
+
+Options is cli.Cli { file as "FILE" }
+
+fn main() -> u8 {
+  options = cli.read<Options>("seriate") catch e { return cli.report(e) }
+  input = io.reader_or_stdin(options.file.path()).read_all() catch e {
+    return io.report(2, "seriate: {e}")
+  }
+
+  counted = survey.parse(input) catch e {
+    return io.report(1, "seriate: {system.unquoted_line(e.message)}")
+  }
+
+  for section in counted.sections { Console.print("{section.name}: {section.counts}") }
+
+  0
+}

@@ -1,0 +1,25 @@
+// These tests run the real main on a simulated machine.
+import server/scenarios { CommandResult, run_command }
+
+const counts = "section,year,Skull,Cherub,Urn\nA,,5,90,5\nB,1820,0,10,90\nC,1720,90,10,0\n"
+
+fn with_tool(scene: fn()) {
+  scenarios.run(main, autostart: false, files: [("counts.csv", counts)], scene)
+}
+
+test "the counts come from a file or from standard input" with scenarios {
+  with_tool(() => {
+    from_file = run_command("counts.csv")
+    expect from_file == CommandResult { stdout: "A: [5, 90, 5]\nB: [0, 10, 90]\nC: [90, 10, 0]\n" }
+    expect run_command("-", input: counts) == from_file
+  })
+}
+
+test "a mistake in the counts exits with 1, and a file that can't be read with 2" with scenarios {
+  with_tool(() => {
+    expect run_command("-", input: "section,year,Urn\nA,1\n")
+      == CommandResult { exit_code: 1, stderr: "seriate: line 2: expected 3 cells, but found 2\n" }
+    expect run_command("x")
+      == CommandResult { exit_code: 2, stderr: "seriate: \"x\": no such file or folder\n" }
+  })
+}

@@ -1,0 +1,121 @@
+// The staff's counts, and how they're read from a spreadsheet's CSV file.
+import csv
+import unicode
+
+// This is far beyond any cemetery, and keeps the arithmetic on shares exact.
+pub const max_stones = 1_000_000_000
+
+pub type Count = Int where 0 <= it <= max_stones
+pub type Year = Int where 1 <= it <= 9999
+
+// One section's stones, by style. Without any stones it would have no percentages.
+pub type Counts = List<Count> where 1 <= it.sum() <= max_stones
+
+pub data Section { name: Text, year: Year?, counts: Counts }
+
+pub data Survey { styles: List<Text>, sections: List<Section> }
+  where sections.size > 0 and every section in sections { section.counts.size == styles.size }
+
+// What's wrong with the file, in words for the person who has to mend it.
+pub data Mistake { message: Text }
+
+// Which column holds what.
+type Columns { count: Size, section: Size, year: Size, styles: List<Size> }
+
+// Returns the sections in order of name. Staff often list them in the order that they expect, and
+// that mustn't sway the search.
+pub fn parse(bytes: [u8]) -> Survey {
+  text = bytes.utf8() else fail Mistake { message: "the file isn't UTF-8 text" }
+  rows = read_rows(text) catch e {
+    fail Mistake { message: "{e.kind.message()}" }.on_line(e.line)
+  }
+
+  (header_line, header) = rows.first() else fail Mistake { message: "the file is empty" }
+  columns = find_columns(header) catch e { fail e.on_line(header_line) }
+
+  var sections = List<Section>(), names = Set<Text>()
+  for (line, cells) in rows[1..] {
+    section = parse_section(cells, header, columns) catch e { fail e.on_line(line) }
+    if not names.add(unicode.name_key(section.name)) {
+      fail Mistake { message: "section \"{section.name}\" is listed twice" }.on_line(line)
+    }
+
+    sections.push(section)
+  }
+
+  if sections.is_empty() {
+    fail Mistake { message: "there are no sections below the header" }
+  }
+
+  sections.sort_by(section => section.name[..])
+  Survey { styles: columns.styles.map(column => header[column]), sections }
+}
+
+fn Mistake.on_line(self, line: Int) -> Mistake { Mistake { message: "line {line}: {@message}" } }
+
+// Returns each row that isn't blank, with its line number.
+fn read_rows(text: Str) -> List<(Int, List<Text>)> {
+  var reader = csv.reader(text, csv.guess_separator(text)), rows = List<(Int, List<Text>)>()
+  while reader.next() {
+    cells = reader.row.map(cell => unicode.words(cell).join(" "))
+    if cells.any(cell => not cell.is_empty()) { rows.push((reader.line, cells)) }
+  }
+
+  rows
+}
+
+fn find_columns(header: [Text]) -> Columns {
+  keys = header.map(name => unicode.name_key(name))
+  (some(section), some(year)) = (keys.find("section"), keys.find("year"))
+    else fail Mistake { message: "the header needs columns named \"section\" and \"year\"" }
+
+  var styles = List<Size>()
+  for column, key in keys {
+    if key.is_empty() { fail Mistake { message: "column {column + 1} has no name" } }
+    if keys[..column].has(key) {
+      fail Mistake { message: "two columns are named \"{header[column]}\"" }
+    }
+
+    if column != section and column != year { styles.push(column) }
+  }
+
+  if styles.is_empty() {
+    fail Mistake { message: "the header needs a column for each style" }
+  }
+
+  Columns { count: header.size, section, year, styles }
+}
+
+fn parse_section(cells: [Text], header: [Text], columns: Columns) -> Section {
+  if cells.size != columns.count {
+    fail Mistake { message: "expected {columns.count} cells, but found {cells.size}" }
+  }
+
+  name = cells[columns.section]
+  if name.is_empty() { fail Mistake { message: "the section has no name" } }
+
+  year = parse_year(cells[columns.year])
+  counts = columns.styles.map(column => parse_count(cells[column], header[column]))
+  stones = counts.sum()
+  if stones == 0 {
+    fail Mistake { message: "section \"{name}\" has no stones, so it can't be placed" }
+  }
+
+  if stones > max_stones {
+    fail Mistake { message: "section \"{name}\" has over a billion stones" }
+  }
+
+  Section { name, year, counts }
+}
+
+fn parse_year(cell: Str) -> Year? {
+  if cell.is_empty() { return none }
+  if cell.to_int() is some(number) and Year.of(number) is some(year) { return year }
+  fail Mistake { message: "the year must be blank or from 1 to 9999, not \"{cell}\"" }
+}
+
+fn parse_count(cell: Str, style: Str) -> Count {
+  if cell.is_empty() { return 0 }
+  if cell.to_int() is some(number) and Count.of(number) is some(count) { return count }
+  fail Mistake { message: "\"{style}\" must be a whole number from 0 to a billion, not \"{cell}\"" }
+}

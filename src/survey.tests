@@ -1,0 +1,60 @@
+// Returns why the file is refused, or "" if it's accepted.
+fn refusal(file: [u8]) -> Text {
+  _ = parse(file) catch e { return e.message }
+  ""
+}
+
+test "sections are read in order of name, and blank cells are undated or zero" {
+  expect parse("section,year,Cherub,Urn\nWest,1790,3,\nEast,,1,2\n") == Survey {
+    styles: ["Cherub", "Urn"],
+    sections: [
+      Section { name: "East", year: none, counts: [1, 2] },
+      Section { name: "West", year: 1790, counts: [3, 0] },
+    ],
+  }
+}
+
+test "a spreadsheet's habits are accepted" {
+  file = "\u{feff}\"Urn and\nwillow\"; Year ;SECTION\r\n;;\r\n 4 ;1801; Old  yard\r\n\r\n"
+  expect parse(file) == Survey {
+    styles: ["Urn and willow"],
+    sections: [Section { name: "Old yard", year: 1801, counts: [4] }],
+  }
+}
+
+test "a bad header is refused" {
+  expect refusal("") == "the file is empty"
+  expect refusal([0xff]) == "the file isn't UTF-8 text"
+  expect refusal("section,Urn\nA,1")
+    == `line 1: the header needs columns named "section" and "year"`
+  expect refusal("section,year\nA,") == "line 1: the header needs a column for each style"
+  expect refusal("section,year,,Urn") == "line 1: column 3 has no name"
+  expect refusal("section,year,Urn,urn") == `line 1: two columns are named "urn"`
+  expect refusal("section,year,Urn") == "there are no sections below the header"
+}
+
+test "a bad row is refused with its line" {
+  start = "section,year,Cherub,Urn\nA,,1,1\n\n"
+  expect refusal(start + "B,,1") == "line 4: expected 4 cells, but found 3"
+  expect refusal(start + ",,1,1") == "line 4: the section has no name"
+  expect refusal(start + "a,,1,1") == `line 4: section "a" is listed twice`
+  expect refusal(start + "B,,0,") == `line 4: section "B" has no stones, so it can't be placed`
+  expect refusal(start + "B,,1000000000,0") == ""
+  expect refusal(start + "B,,1000000000,1") == `line 4: section "B" has over a billion stones`
+  expect refusal(start + "B,,\"1,1") == "line 4: a quote isn't closed"
+
+  year = each("0", "10000", "c. 1790", "1790-1800")
+  expect refusal(start + "B,{year},1,1")
+    == "line 4: the year must be blank or from 1 to 9999, not \"{year}\""
+
+  count = each("-1", "2.5", "few", "1000000001", "99999999999999999999")
+  expect refusal(start + "B,,1,{count}")
+    == "line 4: \"Urn\" must be a whole number from 0 to a billion, not \"{count}\""
+}
+
+test "a damaged file is read or refused, without a panic" (position: u8, new_byte: u8?) {
+  var file = copy "section,year,\"Urn, plain\",Cherub\nA,1790,1,\nB,,2,3\n".bytes
+  at = Int(position) % file.size
+  if new_byte is some(byte) { file[at] = byte } else { file.truncate(at) }
+  _ = refusal(file)
+}
