@@ -2,6 +2,7 @@
 import cli
 import io
 import system
+import ./percent
 import ./survey
 
 // Orders cemetery sections by the rise and fall of their gravestone styles.
@@ -21,7 +22,9 @@ fn main() -> u8 {
     return io.report(1, "seriate: {system.unquoted_line(e.message)}")
   }
 
-  for section in counted.sections { Console.print("{section.name}: {section.counts}") }
+  for section in counted.sections {
+    Console.print("{section.name}: {percent.percentages(section.counts)}")
+  }
 
   0
 }
