@@ -1,0 +1,87 @@
+// Measures how far an order is from one in which every style rises and then fades.
+//
+// A style's outline is the narrowest spindle that holds all of its bars. A bar that falls short of
+// the outline has a wider bar somewhere on each side, and the shortfall is its dip. An order has no
+// dips exactly when every style has a single peak, and the search looks for the least in total.
+import ./survey { Counts }
+
+// Shares are whole millionths of a section's stones, so that equally good orders tie exactly.
+pub const whole = 1_000_000
+
+pub type Share = Int where 0 <= it <= whole
+
+// Each style's share of each section.
+pub type Shares { by_style: List<List<Share>> }
+
+pub fn Shares.of(sections: [Counts]) -> Shares {
+  require sections.size > 0
+
+  var by_style = List.filled(sections[0].size, List<Share>())
+  for counts in sections {
+    stones = counts.sum()
+    for style, count in counts { by_style[style].push(count * whole / stones) }
+  }
+
+  Shares { by_style }
+}
+
+// Returns one style's bars, from the top row down.
+pub fn Shares.bars(self, style: Size, order: [Size]) -> List<Share> {
+  order.map(section => @by_style[style][section])
+}
+
+pub fn outline(bars: [Share]) -> List<Share> {
+  var widths = List<Share>(), widest: Share = 0
+  for bar in bars {
+    widest = max(widest, bar)
+    widths.push(widest)
+  }
+
+  widest = 0
+  for row, bar in reverse bars {
+    widest = max(widest, bar)
+    widths[row] = min(widths[row], widest)
+  }
+
+  widths
+}
+
+pub fn Shares.dips(self, order: [Size]) -> Int {
+  var total = 0
+  for style in 0..@by_style.size {
+    bars = @bars(style, order)
+    total += outline(bars).sum() - bars.sum()
+  }
+
+  total
+}
+
+// Returns a cost for each row at which `section` could be inserted in `others`. The costs differ
+// from one another just as the resulting orders' dips do, and take one sweep each way to find.
+//
+// That works because an outline's area is the sum of the running maximum from the top and the one
+// from the bottom, less an amount that's the same for every order.
+pub fn Shares.insertion_costs(self, section: Size, others: [Size]) -> List<Int> {
+  var costs = List.filled(others.size + 1, 0)
+  for shares in @by_style {
+    var down = Sweep { bar: shares[section] }, up = Sweep { bar: shares[section] }
+    for passed in 0..others.size {
+      from_bottom = others.size - 1 - passed
+      costs[passed + 1] += down.pass(shares[others[passed]])
+      costs[from_bottom] += up.pass(shares[others[from_bottom]])
+    }
+  }
+
+  costs
+}
+
+// A bar on its way in from one end of its column.
+type Sweep { bar: Share, widest: Share = 0, saved: Int = 0 }
+
+// Moves the bar past another. Returns how much the sum of the running maximum from that end has
+// changed since the start.
+fn Sweep.pass(edit self, other: Share) -> Int {
+  @saved += max(@bar - @widest, 0)
+  @widest = max(@widest, other)
+  @widest - @saved
+}
