@@ -85,3 +85,24 @@ fn Sweep.pass(edit self, other: Share) -> Int {
   @widest = max(@widest, other)
   @widest - @saved
 }
+
+// Returns the row that each style is centered on, as an average that's weighted by its bars. A
+// style with no bars gets the place after the last row.
+pub fn Shares.style_centers(self, order: [Size]) -> List<F64> {
+  @by_style.map(shares => {
+    var moment = 0, area = 0
+    for row, section in order {
+      moment += row * shares[section]
+      area += shares[section]
+    }
+
+    if area == 0 { F64(order.size) } else { F64(moment) / F64(area) }
+  })
+}
+
+// Returns the row that a section's styles are centered on, on average.
+pub fn Shares.section_center(self, section: Size, style_centers: [F64]) -> F64 {
+  var moment = 0.0
+  for style, shares in @by_style { moment += F64(shares[section]) * style_centers[style] }
+  moment / F64(whole)
+}

@@ -1,0 +1,107 @@
+// Searches for the order with the least dips, among those that keep the known dates.
+import random { Rng }
+import ./dates { is_later, keeps_dates, sort_dated }
+import ./spindles { Shares }
+import ./survey { Year }
+
+// On made-up cemeteries, more passes than this found no better orders.
+const rough_passes = 4
+
+// The order holds each section number below `size` exactly once.
+pub spec fn is_order(order: [Size], size: Int) -> Bool {
+  order.size == size
+    and order.all(section => section < size)
+    and order.all_distinct(section => section)
+}
+
+// Returns the best order that's reached from `starts` random ones. Of equally good orders, `rng`
+// picks one, so that resampling exposes sections that the counts can't tell apart.
+pub fn best_order(shares: Shares, years: [Year?], starts: Int, edit rng: Rng) -> List<Size> {
+  claim is_order(result, years.size)
+  claim keeps_dates(result, years)
+
+  var best = List<Size>.filled_by(years.size, section => section)
+  rng.shuffle(edit best)
+  sort_dated(edit best, years)
+  for _ in 0..starts {
+    var order = copy best
+    rough_out(edit order, shares, edit rng)
+
+    // A rough order is as likely to run against the dates as with them, so try it both ways up.
+    for _ in 0..2 {
+      order.reverse()
+      settled = settle(order, shares, years, edit rng)
+      if shares.dips(settled) < shares.dips(best) { best = settled }
+    }
+  }
+
+  best
+}
+
+// Shuffles the sections, and then repeatedly moves each toward where its styles are centered. This
+// finds the broad sweep of a large cemetery, which moving one section at a time can miss.
+fn rough_out(edit order: List<Size>, shares: Shares, edit rng: Rng) {
+  claim is_permutation(order, old order)
+
+  rng.shuffle(edit order)
+  for _ in 0..rough_passes {
+    centers = shares.style_centers(order)
+    order.sort_by(section => shares.section_center(section, centers))
+  }
+}
+
+// Puts the dated sections in order, and then moves one section at a time until no move helps.
+fn settle(start: [Size], shares: Shares, years: [Year?], edit rng: Rng) -> List<Size> {
+  claim is_permutation(result, start)
+  claim keeps_dates(result, years)
+
+  var order = copy start, has_improved = true
+  sort_dated(edit order, years)
+  while has_improved {
+    has_improved = false
+    for section in start {
+      if reinsert(edit order, section, shares, years, edit rng) { has_improved = true }
+    }
+  }
+
+  order
+}
+
+// Moves a section to the best row that its date allows. Returns true if that lessened the dips.
+fn reinsert(
+  edit order: List<Size>,
+  section: Size,
+  shares: Shares,
+  years: [Year?],
+  edit rng: Rng,
+) -> Bool {
+  claim is_permutation(order, old order)
+  claim if keeps_dates(old order, years) { keeps_dates(order, years) }
+
+  from = order.find(section) else panic("every section is in the order")
+  order.remove(from)
+  costs = shares.insertion_costs(section, order)
+
+  var first = from, last = from
+  while first > 0 and not is_later(years[section], years[order[first - 1]]) { first -= 1 }
+  while last < order.size and not is_later(years[order[last]], years[section]) { last += 1 }
+
+  to = first + pick_cheapest(costs[first..=last], edit rng)
+  order.insert(to, section)
+  costs[to] < costs[from]
+}
+
+// Returns the position of the least cost, with the same chance for each of several that tie.
+fn pick_cheapest(costs: [Int], edit rng: Rng) -> Size {
+  require costs.size > 0
+  claim result < costs.size
+
+  var cheapest = 0, ties = 1
+  for at in 1..costs.size {
+    if costs[at] > costs[cheapest] { continue }
+    ties = if costs[at] < costs[cheapest] { 1 } else { ties + 1 }
+    if ties == 1 or rng.below(ties) == 0 { cheapest = at }
+  }
+
+  cheapest
+}
