@@ -2,12 +2,13 @@
 import cli
 import io
 import system
-import ./percent
+import ./chart
 import ./survey
 
 // Orders cemetery sections by the rise and fall of their gravestone styles.
 data Options {
   file: cli.FileOrDash,  // a CSV file with the columns section, year and one for each style, or -
+  seed: Int = 1,         // the same seed gives the same chart
 }
 
 Options is cli.Cli { file as "FILE" }
@@ -22,8 +23,8 @@ fn main() -> u8 {
     return io.report(1, "seriate: {system.unquoted_line(e.message)}")
   }
 
-  for section in counted.sections {
-    Console.print("{section.name}: {percent.percentages(section.counts)}")
+  for row in chart.arrange(counted, chart.Settings { seed: options.seed }).rows {
+    Console.print("{row.section.name}: {row.percents}")
   }
 
   0

@@ -10,7 +10,7 @@ fn with_tool(scene: fn()) {
 test "the counts come from a file or from standard input" with scenarios {
   with_tool(() => {
     from_file = run_command("counts.csv")
-    expect from_file == CommandResult { stdout: "A: [5, 90, 5]\nB: [0, 10, 90]\nC: [90, 10, 0]\n" }
+    expect from_file == CommandResult { stdout: "C: [90, 10, 0]\nA: [5, 90, 5]\nB: [0, 10, 90]\n" }
     expect run_command("-", input: counts) == from_file
   })
 }

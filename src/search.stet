@@ -8,11 +8,7 @@ import ./survey { Year }
 const rough_passes = 4
 
 // The order holds each section number below `size` exactly once.
-pub spec fn is_order(order: [Size], size: Int) -> Bool {
-  order.size == size
-    and order.all(section => section < size)
-    and order.all_distinct(section => section)
-}
+pub spec fn is_order(order: [Int], size: Int) -> Bool { is_permutation(order, range_list(0, size)) }
 
 // Returns the best order that's reached from `starts` random ones. Of equally good orders, `rng`
 // picks one, so that resampling exposes sections that the counts can't tell apart.
@@ -21,6 +17,7 @@ pub fn best_order(shares: Shares, years: [Year?], starts: Int, edit rng: Rng) ->
   claim keeps_dates(result, years)
 
   var best = List<Size>.filled_by(years.size, section => section)
+  prove best == range_list(0, years.size)
   rng.shuffle(edit best)
   sort_dated(edit best, years)
   for _ in 0..starts {

@@ -1,0 +1,75 @@
+// Works out all that the chart says. Where it goes on the page is left to picture.stet.
+import random
+import ./dates { fix_direction }
+import ./percent { are_fair, percentages }
+import ./search
+import ./spindles { Share, Shares }
+import ./survey { Section, Survey }
+
+const starts = 100
+
+pub data Settings { seed: Int }
+
+// `percents` is in the survey's order of styles, as the section's counts are.
+pub data Row { section: Section, percents: List<Int> }
+
+// One style's spindle. `style` is its place in a row's counts, and the lists go down the rows.
+pub data Column { style: Size, name: Text, bars: List<Share>, outline: List<Share> }
+
+pub type Direction = oldest_first | unknown
+
+pub type Chart {
+  pub readonly rows: List<Row>,
+  pub readonly columns: List<Column>,
+  pub readonly direction: Direction,
+}
+  // A dated section is never above one with an earlier year.
+  claim every below, lower in @rows {
+    every upper in @rows[..below] {
+      if upper.section.year is some(first) and lower.section.year is some(second) {
+        first <= second
+      }
+    }
+  }
+  claim every row in @rows { are_fair(row.percents, row.section.counts) }
+  // An end is called older exactly when two rows have different known years.
+  claim (@direction is :oldest_first) == any one in @rows {
+    any other in @rows {
+      one.section.year is some(first) and other.section.year is some(second) and first != second
+    }
+  }
+
+pub fn arrange(survey: Survey, settings: Settings) -> Chart {
+  // No section is lost, repeated or changed.
+  claim is_permutation(result.rows.map(row => row.section), survey.sections)
+
+  years = survey.sections.map(section => section.year)
+  shares = Shares.of(survey.sections.map(section => section.counts))
+  direction: Direction = if fix_direction(years) { :oldest_first } else { :unknown }
+
+  var rng = random.stream(settings.seed, 0)
+  var order = search.best_order(shares, years, starts, edit rng)
+
+  // Either way up is as good, so go by the end sections' names, and a new seed won't flip the
+  // chart.
+  if direction is :unknown and order[0] > order[order.size - 1] { order.reverse() }
+
+  rows = order.map(number => row_of(survey.sections[number]))
+  proof permutation_map(order, range_list(0, years.size), number => survey.sections[number])
+  prove range_list(0, years.size).map(number => survey.sections[number]) == survey.sections
+  prove rows.map(row => row.section) == order.map(number => survey.sections[number])
+  Chart { rows, columns: columns_of(survey.styles, shares, order), direction }
+}
+
+fn row_of(section: Section) -> Row { Row { section, percents: percentages(section.counts) } }
+
+// The styles go in the order that they flourish, so that the spindles step across the page.
+fn columns_of(styles: [Text], shares: Shares, order: [Size]) -> List<Column> {
+  centers = shares.style_centers(order)
+  columns = List<Column>.filled_by(styles.size, style => {
+    bars = shares.bars(style, order)
+    Column { style, name: styles[style], outline: spindles.outline(bars), bars }
+  })
+
+  columns.sorted_by(column => centers[column.style])
+}

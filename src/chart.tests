@@ -1,0 +1,30 @@
+import ./survey
+
+fn chart_of(rows: Str, seed: Int = 1) -> Chart {
+  arrange(survey.parse("section,year,Urn,Obelisk,Skull,Cherub\n{rows}"), Settings { seed })
+}
+
+fn Chart.names(self) -> Text { @rows.map(row => row.section.name).join(" ") }
+
+test "two different years put the oldest section first, and the styles follow" {
+  chart = chart_of("A,,5,,5,90\nB,1820,90,,0,10\nC,,0,,90,10\nD,1750,0,,50,50")
+  expect chart.direction == :oldest_first
+  expect chart.names() == "C D A B"
+  expect chart.columns.map(column => column.name) == ["Skull", "Cherub", "Urn", "Obelisk"]
+  expect chart.rows[2].percents == [5, 0, 5, 90]
+}
+
+test "with fewer than two different years, the direction is unknown and goes by name" {
+  (late, early) = each(("", ""), ("1820", ""), ("", "1720"), ("1790", "1790"))
+  chart = chart_of("A,,5,,5,90\nB,{late},90,,0,10\nC,,0,,90,10\nD,{early},0,,50,50", each(1..5))
+  expect chart.direction == :unknown
+  expect chart.names() == "B A D C"
+}
+
+test "the order of the file's rows doesn't matter, even where the counts tie" {
+  seed = each(1..5)
+  expect chart_of("A,,1,,,\nB,,,1,,\nC,,,,1,", seed).names()
+    == chart_of("C,,,,1,\nA,,1,,,\nB,,,1,,", seed).names()
+}
+
+expect chart_of("Only,1790,1,,,").names() == "Only"
