@@ -3,12 +3,14 @@ import cli
 import io
 import system
 import ./chart
+import ./picture
 import ./survey
 
 // Orders cemetery sections by the rise and fall of their gravestone styles.
 data Options {
   file: cli.FileOrDash,  // a CSV file with the columns section, year and one for each style, or -
-  seed: Int = 1,         // the same seed gives the same chart
+  title: Text = "Gravestone styles in order",  // the chart's heading
+  seed: Int = 1,  // the same seed gives the same chart
 }
 
 Options is cli.Cli { file as "FILE" }
@@ -23,8 +25,10 @@ fn main() -> u8 {
     return io.report(1, "seriate: {system.unquoted_line(e.message)}")
   }
 
-  for row in chart.arrange(counted, chart.Settings { seed: options.seed }).rows {
-    Console.print("{row.section.name}: {row.percents}")
+  drawing =
+    picture.draw(chart.arrange(counted, chart.Settings { seed: options.seed }), options.title)
+  io.write_stdout(drawing) catch e {
+    return io.report(3, "seriate: the chart wasn't written: {e}")
   }
 
   0

@@ -10,7 +10,8 @@ fn with_tool(scene: fn()) {
 test "the counts come from a file or from standard input" with scenarios {
   with_tool(() => {
     from_file = run_command("counts.csv")
-    expect from_file == CommandResult { stdout: "C: [90, 10, 0]\nA: [5, 90, 5]\nB: [0, 10, 90]\n" }
+    expect from_file.exit_code == 0 and from_file.stderr == ""
+    expect from_file.stdout.starts_with("<svg ") and from_file.stdout.ends_with("</svg>\n")
     expect run_command("-", input: counts) == from_file
   })
 }
@@ -21,5 +22,11 @@ test "a mistake in the counts exits with 1, and a file that can't be read with 2
       == CommandResult { exit_code: 1, stderr: "seriate: line 2: expected 3 cells, but found 2\n" }
     expect run_command("x")
       == CommandResult { exit_code: 2, stderr: "seriate: \"x\": no such file or folder\n" }
+  })
+}
+
+test "the title can be chosen" with scenarios {
+  with_tool(() => {
+    expect run_command("counts.csv --title Hillside").stdout.contains(">Hillside</text>")
   })
 }
