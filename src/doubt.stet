@@ -1,0 +1,128 @@
+// Finds the sections whose order changes when the counts are resampled.
+import parallel
+import random
+import ./dates { fix_direction }
+import ./resample { redraw }
+import ./search
+import ./spindles { Shares }
+import ./survey { Section }
+
+// Each resample gets a shorter search than the chart does. A rare miss only adds doubt.
+const starts = 8
+
+pub type Percent = Int where 0 <= it <= 100
+
+// Where one resample put the chart's sections: `places[row]` is the new row of the one in `row`.
+pub data Trial { places: List<Size> }
+
+// Rows `first` to `last`, whose two end sections traded places in `swaps` of the trials.
+pub data Bracket { first: Size, last: Size, swaps: Size }
+
+// Orders `count` resamples of `rows`, which are the sections as the chart has them.
+pub fn run_trials(rows: [Section], count: Size, seed: Int) -> List<Trial> {
+  claim result.size == count
+
+  years = rows.map(section => section.year)
+  has_direction = fix_direction(years)
+  parallel.filled_by(count, number => {
+    // The chart's own search uses stream 0.
+    var rng = random.stream(seed, number + 1)
+    shares = Shares.of(rows.map(section => redraw(section.counts, edit rng)))
+    order = search.best_order(shares, years, starts, edit rng)
+    trial = Trial.of(order)
+
+    // Without a direction, an order that's upside down is the same order.
+    if not has_direction and trial.runs_backward() { Trial.of(order.reversed()) } else { trial }
+  })
+}
+
+fn Trial.of(order: [Size]) -> Trial {
+  var places = List<Size>.filled(order.size, 0)
+  for place, row in order { places[row] = place }
+  Trial { places }
+}
+
+// True if the trial is more like the chart upside down than like the chart, by rank correlation.
+pub fn Trial.runs_backward(self) -> Bool {
+  var agreement = 0
+  for row, place in @places { agreement += (2 * row - (@places.size - 1)) * place }
+  agreement < 0
+}
+
+pub fn is_over(tolerance: Percent, times: Size, trials: Size) -> Bool {
+  times * 100 > tolerance * trials
+}
+
+pub spec fn swaps_of(trials: [Trial], upper: Int, lower: Int) -> Int {
+  trials.count(
+    trial => trial.places.get(upper) is some(a) and trial.places.get(lower) is some(b) and a > b
+  )
+}
+
+// Any two rows that trade places in over `tolerance` percent of the trials share a bracket.
+pub spec fn covers_every_change(
+  brackets: [Bracket],
+  trials: [Trial],
+  rows: Int,
+  tolerance: Int,
+) -> Bool {
+  every upper in 0..rows {
+    every lower in upper + 1..rows {
+      if swaps_of(trials, upper, lower) * 100 > tolerance * trials.size {
+        any bracket in brackets { bracket.first <= upper and lower <= bracket.last }
+      }
+    }
+  }
+}
+
+// A bracket's two ends do trade places that often.
+pub spec fn is_earned(bracket: Bracket, trials: [Trial], rows: Int, tolerance: Int) -> Bool {
+  bracket.first < bracket.last < rows
+    and bracket.swaps == swaps_of(trials, bracket.first, bracket.last)
+    and bracket.swaps * 100 > tolerance * trials.size
+}
+
+// Brackets may overlap. Merging them would chain a run of close neighbors into one bracket, and
+// hide that its first section is surely before its last.
+pub fn find_brackets(trials: [Trial], rows: Size, tolerance: Percent) -> List<Bracket> {
+  require every trial in trials { trial.places.size == rows }
+  claim covers_every_change(result, trials, rows, tolerance)
+  claim every bracket in result { is_earned(bracket, trials, rows, tolerance) }
+
+  var brackets = List<Bracket>()
+  for first in 0..rows {
+    invariant every earlier in brackets { earlier.first < first }
+    invariant every upper in 0..first {
+      every lower in upper + 1..rows {
+        if swaps_of(trials, upper, lower) * 100 > tolerance * trials.size {
+          any earlier in brackets { earlier.first <= upper and lower <= earlier.last }
+        }
+      }
+    }
+
+    bracket = longest_bracket(trials, first, rows, tolerance) else continue
+    if brackets.all(earlier => earlier.last < bracket.last) { brackets.push(bracket) }
+  }
+
+  brackets
+}
+
+fn longest_bracket(trials: [Trial], first: Size, rows: Size, tolerance: Percent) -> Bracket? {
+  require every trial in trials { trial.places.size == rows }
+  claim if result is some(bracket) {
+    bracket.first == first and is_earned(bracket, trials, rows, tolerance)
+  }
+
+  claim every lower in first + 1..rows {
+    if swaps_of(trials, first, lower) * 100 > tolerance * trials.size {
+      result is some(bracket) and lower <= bracket.last
+    }
+  }
+
+  for last in reverse first + 1..rows {
+    swaps = trials.count(trial => trial.places[first] > trial.places[last])
+    if is_over(tolerance, swaps, trials.size) { return Bracket { first, last, swaps } }
+  }
+
+  none
+}

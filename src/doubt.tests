@@ -1,0 +1,51 @@
+import ./survey
+
+fn trials_of(orders: [List<Size>]) -> List<Trial> { orders.map(order => Trial.of(order)) }
+
+// The sections have to be named in the chart's order.
+fn resampled(rows: Str, seed: Int = 1) -> List<Trial> {
+  run_trials(survey.parse("section,year,Skull,Cherub,Urn\n{rows}").sections, 100, seed)
+}
+
+fn spans(trials: [Trial]) -> List<(Int, Int)> {
+  find_brackets(trials, trials[0].places.size, 5).map(bracket => (bracket.first, bracket.last))
+}
+
+test "a bracket needs more swaps than the tolerance" {
+  trials = trials_of([[0, 1, 2], [0, 1, 2], [0, 1, 2], [1, 0, 2]])
+  expect find_brackets(trials, 3, each(0, 24)) == [Bracket { first: 0, last: 1, swaps: 1 }]
+  expect find_brackets(trials, 3, 25) == []
+}
+
+test "overlapping brackets stay apart, and one inside another is left out" {
+  expect spans(trials_of([[1, 0, 2, 3], [0, 2, 1, 3]])) == [(0, 1), (1, 2)]
+  expect spans(trials_of([[0, 3, 2, 1, 4]])) == [(1, 3)]
+}
+
+test "clear counts get no brackets, with or without dates" {
+  (early, late) = each(("1700", "1800"), ("", ""), ("1750", "1750"))
+  trials = resampled("A,{early},900,100,0\nB,,500,500,0\nC,,100,800,100\nD,{late},0,300,700")
+  expect spans(trials) == []
+  expect not trials.any(trial => trial.runs_backward())
+}
+
+test "near twins are bracketed, unless their dates settle it" {
+  expect spans(resampled("A,1700,95,5,0\nB,,50,45,5\nC,,49,45,6\nD,1800,0,30,70")) == [(1, 2)]
+  expect spans(resampled("A,1700,95,5,0\nB,1740,50,45,5\nC,1741,49,45,6\nD,1800,0,30,70")) == []
+}
+
+test "sections that tie are bracketed, though resampling can't change their counts" {
+  expect spans(resampled("A,,50,0,0\nB,,50,0,0\nC,1750,50,50,0\nD,1800,0,30,70")) == [(0, 1)]
+}
+
+test "two dates on sections that look alike leave the direction in doubt" {
+  trials = resampled("A,,90,10,0\nB,1750,20,60,20\nC,1751,20,60,20\nD,,0,10,90")
+  expect 30 < trials.count(trial => trial.runs_backward()) < 70
+  expect spans(trials) == [(0, 3)]
+}
+
+test "the seed decides the trials" {
+  rows = "A,,5,1,0\nB,,3,3,1\nC,,3,3,2\nD,,1,3,3"
+  expect resampled(rows, 7) == resampled(rows, 7)
+  expect resampled(rows, 7) != resampled(rows, 8)
+}
