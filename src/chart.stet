@@ -1,6 +1,7 @@
 // Works out all that the chart says. Where it goes on the page is left to picture.stet.
 import random
 import ./dates { fix_direction }
+import ./doubt { Bracket, Percent }
 import ./percent { are_fair, percentages }
 import ./search
 import ./spindles { Share, Shares }
@@ -8,7 +9,10 @@ import ./survey { Section, Survey }
 
 const starts = 100
 
-pub data Settings { seed: Int }
+// All of the resampled orders are held in memory.
+pub type Resamples = Int where 1 <= it <= 1_000_000
+
+pub data Settings { seed: Int, resamples: Resamples, tolerance: Percent }
 
 // `percents` is in the survey's order of styles, as the section's counts are.
 pub data Row { section: Section, percents: List<Int> }
@@ -22,6 +26,8 @@ pub type Chart {
   pub readonly rows: List<Row>,
   pub readonly columns: List<Column>,
   pub readonly direction: Direction,
+  pub readonly brackets: List<Bracket>,
+  pub readonly settings: Settings,
 }
   // A dated section is never above one with an earlier year.
   claim every below, lower in @rows {
@@ -58,7 +64,10 @@ pub fn arrange(survey: Survey, settings: Settings) -> Chart {
   proof permutation_map(order, range_list(0, years.size), number => survey.sections[number])
   prove range_list(0, years.size).map(number => survey.sections[number]) == survey.sections
   prove rows.map(row => row.section) == order.map(number => survey.sections[number])
-  Chart { rows, columns: columns_of(survey.styles, shares, order), direction }
+
+  trials = doubt.run_trials(rows.map(row => row.section), settings.resamples, settings.seed)
+  brackets = doubt.find_brackets(trials, rows.size, settings.tolerance)
+  Chart { rows, columns: columns_of(survey.styles, shares, order), direction, brackets, settings }
 }
 
 fn row_of(section: Section) -> Row { Row { section, percents: percentages(section.counts) } }

@@ -1,7 +1,11 @@
 import ./survey
 
 fn chart_of(rows: Str, seed: Int = 1) -> Chart {
-  arrange(survey.parse("section,year,Urn,Obelisk,Skull,Cherub\n{rows}"), Settings { seed })
+  arrange(survey.parse("section,year,Urn,Obelisk,Skull,Cherub\n{rows}"), Settings {
+    seed,
+    resamples: 20,
+    tolerance: 5,
+  })
 }
 
 fn Chart.names(self) -> Text { @rows.map(row => row.section.name).join(" ") }

@@ -3,6 +3,7 @@ import cli
 import io
 import system
 import ./chart
+import ./doubt
 import ./picture
 import ./survey
 
@@ -11,6 +12,8 @@ data Options {
   file: cli.FileOrDash,  // a CSV file with the columns section, year and one for each style, or -
   title: Text = "Gravestone styles in order",  // the chart's heading
   seed: Int = 1,  // the same seed gives the same chart
+  resamples: chart.Resamples = 200,  // how many times to redraw the stones and order them again
+  tolerance: doubt.Percent = 5,  // bracket sections that trade places in over this percent of those
 }
 
 Options is cli.Cli { file as "FILE" }
@@ -25,8 +28,9 @@ fn main() -> u8 {
     return io.report(1, "seriate: {system.unquoted_line(e.message)}")
   }
 
-  drawing =
-    picture.draw(chart.arrange(counted, chart.Settings { seed: options.seed }), options.title)
+  Options { seed, resamples, tolerance, .. } = options
+  arranged = chart.arrange(counted, chart.Settings { seed, resamples, tolerance })
+  drawing = picture.draw(arranged, options.title)
   io.write_stdout(drawing) catch e {
     return io.report(3, "seriate: the chart wasn't written: {e}")
   }

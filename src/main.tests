@@ -30,3 +30,12 @@ test "the title can be chosen" with scenarios {
     expect run_command("counts.csv --title Hillside").stdout.contains(">Hillside</text>")
   })
 }
+
+test "the resampling can be set, within its ranges" with scenarios {
+  with_tool(() => {
+    expect run_command("counts.csv --seed 9 --resamples 30 --tolerance 0").stdout
+      .contains("in any of 30 resamples (seed 9)")
+    expect run_command("counts.csv --resamples 0").exit_code == 2
+    expect run_command("counts.csv --tolerance 101").exit_code == 2
+  })
+}

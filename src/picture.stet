@@ -1,10 +1,13 @@
 // Draws a chart as an SVG file. Lengths are in pixels.
 import markup
-import ./chart { Chart, Column, Direction, Row }
+import ./captions
+import ./chart { Chart, Column, Row }
+import ./doubt { Bracket }
 import ./spindles { Share }
 import ./svg { number, point, text_width }
 
 const stylesheet: Html = embed "style.html"
+const brackets_heading = "Unsettled"
 
 // These have to agree with the stylesheet.
 const ink_count = 7
@@ -20,6 +23,7 @@ const bar_height = 18.0
 const full_bar = 170.0   // the width of 100%, in every column
 const label_room = 32.0  // a narrower bar has its percentage beside it
 const narrowest_column = 96.0
+const lane_width = 36.0
 const narrowest_page = 640.0
 
 // Where each part of the table goes across the page, and where its rows begin and end.
@@ -28,6 +32,7 @@ type Layout {
   years: F64,
   slots: List<Slot>,
   stones_end: F64,
+  lanes: List<Size>,  // for each bracket, counting outward from the table
   top: F64,
   bottom: F64,
   width: F64,
@@ -40,15 +45,16 @@ pub fn draw(chart: Chart, title: Str) -> Text {
   layout = lay_out(chart, title)
   var parts: List<Html> = [
     svg.text("title", margin, margin + 22.0, title),
-    svg.text("subtitle", margin, margin + 46.0, subtitle(chart)),
+    svg.text("subtitle", margin, margin + 46.0, captions.subtitle(chart)),
     draw_headings(layout),
   ]
   if chart.direction is :oldest_first { parts.push(draw_time_arrow(layout)) }
   for at, row in chart.rows { parts.push(draw_row(row, at, layout)) }
   for at, column in chart.columns { parts.push(draw_column(column, at, chart.rows, layout)) }
+  parts.push(draw_brackets(chart, layout))
 
   var y = layout.bottom + line_height
-  for note in notes(chart) {
+  for note in captions.notes(chart) {
     for line in svg.wrap(note, body_size, layout.width - 2.0 * margin) {
       y += line_height
       parts.push(svg.text("note", margin, y, line))
@@ -68,26 +74,6 @@ pub fn draw(chart: Chart, title: Str) -> Text {
   page.xml()
 }
 
-fn subtitle(chart: Chart) -> Text {
-  sections = chart.rows.size.with_noun("section", "sections")
-  stones = chart.rows.sum(row => row.section.counts.sum()).with_noun("stone", "stones")
-  dated =
-    chart.rows.count(row => row.section.year is not none).with_noun("known date", "known dates")
-  "{sections} · {stones} · {dated}"
-}
-
-fn notes(chart: Chart) -> List<Text> {
-  [
-    direction_note(chart.direction),
-    "Each bar is a style's share of a section's stones. Where a bar falls short of its pale spindle, the style dips instead of simply rising and fading.",
-  ]
-}
-
-table direction_note(direction: Direction) -> Str {
-  :oldest_first => "The known dates put the older sections at the top. Rows show order, and not equal steps of time."
-  :unknown      => "Direction unknown: without two different known dates, the order can be read from either end."
-}
-
 fn lay_out(chart: Chart, title: Str) -> Layout {
   names = margin + if chart.direction is :oldest_first { 52.0 } else { 10.0 }
   years = names + widest(chart.rows.map(row => row.section.name) + ["Section"], body_size) + gutter
@@ -105,17 +91,38 @@ fn lay_out(chart: Chart, title: Str) -> Layout {
 
   stones_end = x + gutter + widest(chart.rows.map(stone_count) + ["Stones"], body_size)
   top = margin + 76.0 + F64(heading_lines) * line_height
-  width =
-    max(max(stones_end + gutter, margin + text_width(title, title_size)) + margin, narrowest_page)
+  lanes = assign_lanes(chart.brackets)
+  brackets_width = if lanes.max() is some(outermost) {
+    max(F64(outermost + 1) * lane_width, text_width(brackets_heading, heading_size) + 8.0)
+  } else {
+    0.0
+  }
+
+  content_end = max(stones_end + gutter + brackets_width, margin + text_width(title, title_size))
+  width = max(content_end + margin, narrowest_page)
   Layout {
     names,
     years,
     slots,
     stones_end,
+    lanes,
     top,
     bottom: top + F64(chart.rows.size) * row_height,
     width,
   }
+}
+
+// Gives each bracket the innermost lane that's free for its rows. They come from the top down.
+fn assign_lanes(brackets: [Bracket]) -> List<Size> {
+  var lanes = List<Size>(), taken_through = List<Size>()
+  for bracket in brackets {
+    lane = taken_through.find_where(row => row < bracket.first) else taken_through.size
+    taken_through.grow_to(lane + 1, 0)
+    taken_through[lane] = bracket.last
+    lanes.push(lane)
+  }
+
+  lanes
 }
 
 fn widest(lines: [Text], font_size: F64) -> F64 {
@@ -233,4 +240,28 @@ fn spindle_steps(outline: [Share], center: F64, layout: Layout) -> Text {
   }
 
   steps + " Z"
+}
+
+fn draw_brackets(chart: Chart, layout: Layout) -> Html {
+  if chart.brackets.is_empty() { return "" }
+
+  var parts: List<Html> = [
+    svg.text("heading", layout.right() + 8.0, layout.heading_baseline(), brackets_heading),
+  ]
+  for at, bracket in chart.brackets {
+    x = layout.right() + (F64(layout.lanes[at]) + 0.65) * lane_width
+    top = layout.middle(bracket.first) - bar_height / 2.0
+    bottom = layout.middle(bracket.last) + bar_height / 2.0
+
+    // The line leaves a gap for the label.
+    middle = (top + bottom) / 2.0
+    upper_half = "M{point(x - 10.0, top)} H{number(x)} V{number(middle - 9.0)}"
+    lower_half = "M{point(x - 10.0, bottom)} H{number(x)} V{number(middle + 9.0)}"
+    parts.push(svg.path("bracket", "{upper_half} {lower_half}"))
+    parts.push(
+      svg.text("swaps", x, middle + 4.0, captions.share_of_resamples(bracket.swaps, chart))
+    )
+  }
+
+  Html.join(parts)
 }

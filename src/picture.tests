@@ -3,7 +3,10 @@ import ./chart { Settings }
 import ./survey
 
 fn drawing_of(file: Str) -> Text {
-  draw(chart.arrange(survey.parse(file), Settings { seed: 1 }), "Title")
+  draw(
+    chart.arrange(survey.parse(file), Settings { seed: 1, resamples: 20, tolerance: 5 }),
+    "Title",
+  )
 }
 
 // Returns the elements that have this class. Each is on a line of its own.
@@ -100,4 +103,31 @@ test "names can't break the file" {
   drawing = drawing_of("section,year,<script>\nA & \u{1}B,,1")
   expect elements(drawing, "style").map(content) == ["&lt;script&gt;"]
   expect elements(drawing, "section").map(content) == ["A &amp; \u{fffd}B"]
+}
+
+test "a bracket spans just the sections in doubt" {
+  drawing = drawing_of("section,year,Urn,Skull\nA,1700,0,90\nB,,50,50\nC,,50,50\nD,1800,90,0")
+  rows = elements(drawing, "section").map(label => length(label, "y"))
+  [bracket] = elements(drawing, "bracket") else panic("there should be one bracket")
+  steps = attribute(bracket, "d") else panic("a path has steps")
+  ends = steps.words().filter_map(step => step.cut(',').1?.to_float())
+  expect rows[0] < ends[0] < rows[1] and rows[2] < ends[1] < rows[3]
+  expect elements(drawing, "swaps").size == 1
+  expect drawing.contains("Sections that traded places in over 5% of 20 resamples (seed 1)")
+}
+
+test "a settled order has no brackets, and says so" {
+  drawing = drawing_of("section,year,Urn,Skull\nA,1700,0,90\nB,,50,50\nD,1800,90,0")
+  expect elements(drawing, "bracket").is_empty() and not drawing.contains(brackets_heading)
+  expect drawing.contains("No two sections traded places in over 5% of 20 resamples (seed 1).")
+}
+
+test "brackets that share a row get different lanes" {
+  brackets = [(0, 2), (1, 3), (2, 4), (3, 5), (6, 7)].map(((first, last)) => Bracket {
+    first,
+    last,
+    swaps: 1,
+  })
+
+  expect assign_lanes(brackets) == [0, 1, 2, 0, 0]
 }

@@ -1,0 +1,35 @@
+// The sentences on the chart.
+import ./chart { Chart, Direction, Settings }
+
+pub fn subtitle(chart: Chart) -> Text {
+  sections = chart.rows.size.with_noun("section", "sections")
+  stones = chart.rows.sum(row => row.section.counts.sum()).with_noun("stone", "stones")
+  dated = chart.rows.count(row => row.section.year is not none)
+  "{sections} · {stones} · {dated.with_noun("known date", "known dates")}"
+}
+
+pub fn notes(chart: Chart) -> List<Text> {
+  [
+    direction_note(chart.direction),
+    "Each bar is a style's share of a section's stones. Where a bar falls short of its pale spindle, the style dips instead of simply rising and fading.",
+    bracket_note(chart),
+  ]
+}
+
+// This rounds up, so that a bracket never seems to be within the tolerance.
+pub fn share_of_resamples(times: Size, chart: Chart) -> Text {
+  "{(100 * times).ceil_div(chart.settings.resamples)}%"
+}
+
+table direction_note(direction: Direction) -> Str {
+  :oldest_first => "The known dates put the older sections at the top. Rows show order, and not equal steps of time."
+  :unknown      => "Direction unknown: without two different known dates, the order can be read from either end."
+}
+
+fn bracket_note(chart: Chart) -> Text {
+  Settings { seed, resamples, tolerance } = chart.settings
+  share = if tolerance == 0 { "any" } else { "over {tolerance}%" }
+  how_often = "in {share} of {resamples.with_noun("resample", "resamples")} (seed {seed})"
+  if chart.brackets.is_empty() { return "No two sections traded places {how_often}." }
+  "Sections that traded places {how_often} share a bracket. Its figure is how often its two ends did."
+}
