@@ -1,5 +1,9 @@
 // The sentences on the chart.
-import ./chart { Chart, Direction, Settings }
+import ./chart { Chart, Row, Settings }
+import ./doubt
+
+const few_stones = 20
+pub const few_stones_mark = "*"
 
 pub fn subtitle(chart: Chart) -> Text {
   sections = chart.rows.size.with_noun("section", "sections")
@@ -9,21 +13,39 @@ pub fn subtitle(chart: Chart) -> Text {
 }
 
 pub fn notes(chart: Chart) -> List<Text> {
-  [
-    direction_note(chart.direction),
+  var notes: List<Text> = [
+    direction_note(chart),
     "Each bar is a style's share of a section's stones. Where a bar falls short of its pale spindle, the style dips instead of simply rising and fading.",
     bracket_note(chart),
   ]
+  if chart.rows.any(has_few_stones) {
+    notes.push(
+      "{few_stones_mark} Fewer than {few_stones} stones. Resampling so few can understate the doubt about a section's place."
+    )
+  }
+
+  notes
 }
+
+// A resample only has the styles that were found, so a section of one stone never changes at all.
+pub fn has_few_stones(row: Row) -> Bool { row.section.counts.sum() < few_stones }
 
 // This rounds up, so that a bracket never seems to be within the tolerance.
 pub fn share_of_resamples(times: Size, chart: Chart) -> Text {
   "{(100 * times).ceil_div(chart.settings.resamples)}%"
 }
 
-table direction_note(direction: Direction) -> Str {
-  :oldest_first => "The known dates put the older sections at the top. Rows show order, and not equal steps of time."
-  :unknown      => "Direction unknown: without two different known dates, the order can be read from either end."
+fn direction_note(chart: Chart) -> Text {
+  Settings { resamples, tolerance, .. } = chart.settings
+  match chart.direction {
+    :unknown =>
+      "Direction unknown: without two different known dates, the order can be read from either end."
+    :oldest_first if doubt.is_over(tolerance, chart.backward_trials, resamples) => {
+      share = share_of_resamples(chart.backward_trials, chart)
+      "The known dates put the older sections at the top, but only weakly: {share} of the resamples came out the other way up."
+    }
+    :oldest_first => "The known dates put the older sections at the top. Rows show order, and not equal steps of time."
+  }
 }
 
 fn bracket_note(chart: Chart) -> Text {

@@ -27,6 +27,7 @@ pub type Chart {
   pub readonly columns: List<Column>,
   pub readonly direction: Direction,
   pub readonly brackets: List<Bracket>,
+  pub readonly backward_trials: Size,  // how many resamples came out upside down
   pub readonly settings: Settings,
 }
   // A dated section is never above one with an earlier year.
@@ -67,7 +68,9 @@ pub fn arrange(survey: Survey, settings: Settings) -> Chart {
 
   trials = doubt.run_trials(rows.map(row => row.section), settings.resamples, settings.seed)
   brackets = doubt.find_brackets(trials, rows.size, settings.tolerance)
-  Chart { rows, columns: columns_of(survey.styles, shares, order), direction, brackets, settings }
+  backward_trials = trials.count(trial => trial.runs_backward())
+  columns = columns_of(survey.styles, shares, order)
+  Chart { rows, columns, direction, brackets, backward_trials, settings }
 }
 
 fn row_of(section: Section) -> Row { Row { section, percents: percentages(section.counts) } }

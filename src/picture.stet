@@ -184,6 +184,10 @@ fn draw_row(row: Row, at: Size, layout: Layout) -> Html {
   }
 
   parts.push(svg.text("stones right", layout.stones_end, baseline, stone_count(row)))
+  if captions.has_few_stones(row) {
+    parts.push(svg.text("few", layout.stones_end + 2.0, baseline, captions.few_stones_mark))
+  }
+
   Html.join(parts)
 }
 

@@ -131,3 +131,16 @@ test "brackets that share a row get different lanes" {
 
   expect assign_lanes(brackets) == [0, 1, 2, 0, 0]
 }
+
+test "a section with few stones is marked" {
+  drawing = drawing_of("section,year,Urn,Skull\nA,1700,0,19\nB,1800,20,0")
+  expect elements(drawing, "section").map(label => beside(drawing, label, "few").size) == [1, 0]
+  expect drawing.contains("* Fewer than 20 stones")
+  expect not drawing_of("section,year,Urn\nA,,20").contains("Fewer than")
+}
+
+test "the chart warns when its dates barely fix the direction" {
+  start = "section,year,Urn,Skull\nA,,10,90\nB,1750,50,50\nD,,90,10\n"
+  expect drawing_of(start + "C,1751,50,50").contains("only weakly")
+  expect not drawing_of(start + "C,1751,80,20").contains("only weakly")
+}

@@ -17,6 +17,7 @@ text { font: 13px Helvetica, Arial, sans-serif; fill: #2e2b27; }
 .arrow { fill: none; stroke: #625c52; stroke-width: 1.4; stroke-linejoin: round; }
 .end { font-size: 12px; font-style: italic; text-anchor: middle; fill: #625c52; }
 .bracket { fill: none; stroke: #b3362b; stroke-width: 1.6; stroke-linejoin: round; }
+.few { font-weight: bold; fill: #b3362b; }
 .swaps { font-size: 11px; text-anchor: middle; fill: #b3362b; }
 .ink0 { color: #3f4f63; }
 .ink1 { color: #a1621c; }
