@@ -1,5 +1,5 @@
 // These tests run the real main on a simulated machine.
-import server/scenarios { CommandResult, run_command }
+import server/scenarios { CommandResult, check_all_or_nothing, read_file, run_command, write_file }
 
 const counts = "section,year,Skull,Cherub,Urn\nA,,5,90,5\nB,1820,0,10,90\nC,1720,90,10,0\n"
 
@@ -37,5 +37,29 @@ test "the resampling can be set, within its ranges" with scenarios {
       .contains("in any of 30 resamples (seed 9)")
     expect run_command("counts.csv --resamples 0").exit_code == 2
     expect run_command("counts.csv --tolerance 101").exit_code == 2
+  })
+}
+
+test "--out saves what would be printed" with scenarios {
+  with_tool(() => {
+    write_file("chart.svg", "an earlier chart")
+    expect run_command("counts.csv -o chart.svg") == CommandResult {}
+    expect read_file("chart.svg") == run_command("counts.csv").stdout
+    expect run_command("counts.csv -o missing/chart.svg").exit_code == 3
+  })
+}
+
+test "--out never overwrites the counts" with scenarios {
+  with_tool(() => {
+    expect run_command(each("counts.csv -o ./counts.csv", "- -o counts.csv"), input: counts)
+      == CommandResult { exit_code: 2, stderr: "seriate: --out would overwrite the counts\n" }
+    expect read_file("counts.csv") == counts
+  })
+}
+
+test "whatever fails, the saved chart is the old one or the new one" with scenarios {
+  with_tool(() => {
+    write_file("chart.svg", "an earlier chart")
+    check_all_or_nothing("counts.csv -o chart.svg --resamples 1")
   })
 }
