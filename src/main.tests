@@ -63,3 +63,14 @@ test "whatever fails, the saved chart is the old one or the new one" with scenar
     check_all_or_nothing("counts.csv -o chart.svg --resamples 1")
   })
 }
+
+const sample_counts: [u8] = embed "../samples/old-hill.csv"
+const sample_chart: [u8] = embed "../samples/old-hill.svg"
+
+// After a change that's meant to alter the chart, make it again with README.md's command.
+test "the sample's chart is the one in README.md" with scenarios {
+  with_tool(() => {
+    printed = run_command("- --title 'Old Hill Burying Ground'", input: sample_counts).stdout
+    expect printed.bytes == sample_chart
+  })
+}

@@ -1,0 +1,57 @@
+#!/usr/bin/env python3
+"""Runs the built program on a large, noisy cemetery, and reads its chart with a real XML parser."""
+import math
+import os
+import random
+import subprocess
+import xml.etree.ElementTree as xml
+
+SECTIONS, STYLES = 120, 10
+
+
+def made_up_counts():
+    """Each section's name ends with its true place, and begins with noise that hides it."""
+    rng = random.Random(1)
+    lines = ["section,year," + ",".join(f"<Style {style}>" for style in range(STYLES))]
+    for place in range(SECTIONS):
+        era = place / (SECTIONS - 1) * (STYLES - 1)
+        fashion = [math.exp(-((era - style) ** 2)) for style in range(STYLES)]
+        stones = rng.choices(range(STYLES), fashion, k=rng.randint(20, 150))
+        counts = [stones.count(style) for style in range(STYLES)]
+        if place == 60:  # the most stones that a section may have
+            counts = [count * 10**9 // len(stones) for count in counts]
+            counts[4] += 10**9 - sum(counts)
+        year = 1700 + place if place % 30 == 10 else ""
+        lines.append(f"{rng.randrange(1000)} & {place},{year}," + ",".join(map(str, counts)))
+    return lines
+
+
+def run(lines, *options):
+    with open("counts.csv", "w") as file:
+        file.write("\n".join(lines))
+    command = [os.environ["PROGRAM"], "counts.csv", *options]
+    return subprocess.run(command, check=True, stdout=subprocess.PIPE).stdout
+
+
+lines = made_up_counts()
+printed = run(lines)
+run(lines[:1] + lines[:0:-1], "--out", "chart.svg")
+with open("chart.svg", "rb") as saved:
+    assert saved.read() == printed, "a second run, on the rows in reverse, gave another chart"
+
+
+def having(name):
+    return [each for each in xml.fromstring(printed).iter() if name in each.get("class", "").split()]
+
+
+places = [int(label.text.split()[-1]) for label in having("section")]
+assert sorted(places) == list(range(SECTIONS))
+assert max(abs(row - place) for row, place in enumerate(places)) <= SECTIONS // 10, places
+assert [label.text for label in having("year")] == ["1710", "1740", "1770", "1800"]
+
+totals = {label.get("y"): 0 for label in having("stones")}
+for label in having("percent"):
+    totals[label.get("y")] += int(label.text.rstrip("%"))
+assert list(totals.values()) == [100] * SECTIONS
+assert "1,000,000,000" in [label.text for label in having("stones")]
+assert having("bracket"), "neighbors this close can't all be settled"
