@@ -27,16 +27,11 @@ pub fn sort_dated(edit order: List<Size>, years: [Year?]) {
   claim keeps_dates(order, years)
 
   for row in 0..order.size {
-    invariant is_permutation(order, old order)
-    invariant every above in 0..row {
-      every below in above + 1..order.size {
-        not is_later(years[order[above]], years[order[below]])
-      }
-    }
-
     if years[order[row]] is none { continue }
     for other in row + 1..order.size {
       invariant is_permutation(order, old order)
+
+      // The rows above are final, and this row has the earliest year that has been seen so far.
       invariant every above in 0..row {
         every below in above + 1..order.size {
           not is_later(years[order[above]], years[order[below]])
