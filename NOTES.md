@@ -8,6 +8,8 @@
   staff have to choose the year that stands for the section.
 - **What about a section with no stones?** Its percentages can't total 100, so the file is refused
   with the line to remove. The section is never left out silently.
+- **Must sections with the same year be neighbors?** The spec only asks for date order, so their
+  styles place them, and undated sections may come between.
 
 ## Rules that must always hold
 1. Sections with known dates stay in date order, whatever their styles suggest.
@@ -15,7 +17,26 @@
 3. Each row's printed percentages total 100, none is a whole point off, and the row's stone count is
    beside them.
 4. Without at least two different known dates, the chart never says which end is older.
-5. Sections whose order changes under resampling share a bracket, and no bracket is drawn without
-   such a change.
-6. The same counts and seed always give the same chart.
+5. Sections whose order changes under resampling, more often than the tolerance, share a bracket. No
+   bracket is drawn without such a change.
+6. The same counts, options and seed always give the same chart.
 7. Saving a chart never destroys my counts.
+
+## Other rules
+- The order of the file's rows makes no difference to the chart.
+- Cells may be separated by commas, semicolons, tabs or bars. Blank rows and extra spaces are ignored.
+- Two sections, or two columns, can't have the same name, even in a different case.
+- A year is from 1 to 9999. A section has at most a billion stones, which keeps the arithmetic exact.
+- Percentages are rounded down, and the points left over go to the largest remainders. Of two that
+  tie, the style that's earlier in the file gets the point.
+- A style that's present always has a visible bar, even if it prints as 0%. One that's absent has no
+  bar and no figure.
+- Styles are drawn from left to right in the order that they flourish, and one with no stones is last.
+- Without a direction, the end section whose name sorts first is at the top, and a resample that
+  comes out upside down is turned over before it's compared.
+- With a direction, the chart warns if more resamples than the tolerance come out upside down.
+- Equally good orders are chosen among at random, so sections that the counts can't tell apart are
+  bracketed.
+- Brackets may overlap, and one that lies inside another is left out. Their figures are rounded up.
+- A section with fewer than 20 stones is starred, since resampling can understate its doubt.
+- `--out` is refused if that file holds exactly the counts that were read.

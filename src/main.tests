@@ -74,3 +74,9 @@ test "the sample's chart is the one in README.md" with scenarios {
     expect printed.bytes == sample_chart
   })
 }
+
+test "--help explains the command" with scenarios {
+  with_tool(() => {
+    expect run_command("--help").stdout.starts_with("usage: seriate [options] FILE")
+  })
+}
