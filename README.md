@@ -31,8 +31,8 @@ count is 0.
 It exits with 1 for a mistake in the counts, 2 for a bad option or a file that can't be read, and 3
 if the chart can't be written.
 
-On four cores, 100 sections of 10 styles take about a second, 300 take 20 seconds and 1,000 take six
-minutes. Fewer resamples are quicker.
+On four cores, 100 sections of 10 styles take about 2 seconds, and 300 take about 25. A thousand take
+many minutes. Fewer resamples are quicker.
 
 ## Reading the chart
 - **Bars** are each style's share of a section's stones. The pale spindle behind them is the

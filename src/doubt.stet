@@ -8,7 +8,7 @@ import ./spindles { Shares }
 import ./survey { Section }
 
 // Each resample gets a shorter search than the chart does. A rare miss only adds doubt.
-const starts = 8
+const starts = 12
 
 pub type Percent = Int where 0 <= it <= 100
 

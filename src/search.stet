@@ -20,11 +20,14 @@ pub fn best_order(shares: Shares, years: [Year?], starts: Int, edit rng: Rng) ->
   prove best == range_list(0, years.size)
   rng.shuffle(edit best)
   sort_dated(edit best, years)
-  for _ in 0..starts {
+  for start in 0..starts {
     var order = copy best
-    rough_out(edit order, shares, edit rng)
+    rng.shuffle(edit order)
 
-    // A rough order is as likely to run against the dates as with them, so try it both ways up.
+    // Rough orders are much alike, so a third of the starts stay random to reach what they miss.
+    if start % 3 != 2 { rough_out(edit order, shares) }
+
+    // A start is as likely to run against the dates as with them, so try it both ways up.
     for _ in 0..2 {
       order.reverse()
       settled = settle(order, shares, years, edit rng)
@@ -35,12 +38,11 @@ pub fn best_order(shares: Shares, years: [Year?], starts: Int, edit rng: Rng) ->
   best
 }
 
-// Shuffles the sections, and then repeatedly moves each toward where its styles are centered. This
-// finds the broad sweep of a large cemetery, which moving one section at a time can miss.
-fn rough_out(edit order: List<Size>, shares: Shares, edit rng: Rng) {
+// Repeatedly moves each section toward where its styles are centered. This finds the broad sweep of
+// a large cemetery, which moving one section at a time can miss.
+fn rough_out(edit order: List<Size>, shares: Shares) {
   claim is_permutation(order, old order)
 
-  rng.shuffle(edit order)
   for _ in 0..rough_passes {
     centers = shares.style_centers(order)
     order.sort_by(section => shares.section_center(section, centers))

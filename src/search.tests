@@ -63,3 +63,10 @@ test "sections that can't be told apart come out in every order" {
 
   expect seen.size == 6
 }
+
+test "the best order is found where no rough order leads to it" {
+  shares = Shares.of([[1, 1, 1], [4, 0, 4], [3, 4, 5], [3, 3, 1], [0, 0, 1]])
+  years: List<Year?> = [1700, 1700, none, 1702, 1701]
+  var rng = random.new(0)
+  expect shares.dips(best_order(shares, years, 100, edit rng)) == least_dips(shares, years, [])
+}
