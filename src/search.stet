@@ -21,14 +21,25 @@ pub fn best_order(shares: Shares, years: [Year?], starts: Int, edit rng: Rng) ->
   rng.shuffle(edit best)
   sort_dated(edit best, years)
   for start in 0..starts {
+    // The proof finds these invariants by itself, but only by a long search.
+    invariant is_order(best, years.size) and keeps_dates(best, years)
+
     var order = copy best
     rng.shuffle(edit order)
+    prove is_order(order, years.size)  // Shuffling loses no section.
 
     // Rough orders are much alike, so a third of the starts stay random to reach what they miss.
     if start % 3 != 2 { rough_out(edit order, shares) }
 
     // A start is as likely to run against the dates as with them, so try it both ways up.
     for _ in 0..2 {
+      // Both orders still hold every section, and the best one keeps the dates.
+      invariant is_order(order, years.size)
+        and is_order(best, years.size)
+        and keeps_dates(best, years)
+
+      // Reversing only rearranges the sections.
+      proof permutation_transitive(order.reversed(), order, range_list(0, years.size))
       order.reverse()
       settled = settle(order, shares, years, edit rng)
       if shares.dips(settled) < shares.dips(best) { best = settled }
