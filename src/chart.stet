@@ -1,7 +1,7 @@
 // Works out all that the chart says. Where it goes on the page is left to picture.stet.
 import random
 import ./dates { fix_direction }
-import ./doubt { Bracket, Percent }
+import ./doubt { Bracket, Percent, Trial, covers_every_change, is_earned }
 import ./percent { are_fair, percentages }
 import ./search
 import ./spindles { Share, Shares }
@@ -29,6 +29,7 @@ pub type Chart {
   pub readonly brackets: List<Bracket>,
   pub readonly backward_trials: Size,  // how many resamples came out upside down
   pub readonly settings: Settings,
+  trials: ProofOnly<List<Trial>>,
 }
   // A dated section is never above one with an earlier year.
   claim every below, lower in @rows {
@@ -45,10 +46,17 @@ pub type Chart {
       one.section.year is some(first) and other.section.year is some(second) and first != second
     }
   }
+  // The doubt comes from resampling these rows, with the settings that the chart names.
+  claim @trials == doubt.run_trials(sections_of(@rows), @settings.resamples, @settings.seed)
+  claim @trials.size == @settings.resamples
+  claim covers_every_change(@brackets, @trials, @rows.size, @settings.tolerance)
+  claim every bracket in @brackets { is_earned(bracket, @trials, @rows.size, @settings.tolerance) }
+  claim @backward_trials == @trials.count(trial => trial.runs_backward())
 
 pub fn arrange(survey: Survey, settings: Settings) -> Chart {
   // No section is lost, repeated or changed.
   claim is_permutation(result.rows.map(row => row.section), survey.sections)
+  claim result.settings == settings
 
   years = survey.sections.map(section => section.year)
   shares = Shares.of(survey.sections.map(section => section.counts))
@@ -66,14 +74,24 @@ pub fn arrange(survey: Survey, settings: Settings) -> Chart {
   prove range_list(0, years.size).map(number => survey.sections[number]) == survey.sections
   prove rows.map(row => row.section) == order.map(number => survey.sections[number])
 
-  trials = doubt.run_trials(rows.map(row => row.section), settings.resamples, settings.seed)
+  trials = doubt.run_trials(sections_of(rows), settings.resamples, settings.seed)
   brackets = doubt.find_brackets(trials, rows.size, settings.tolerance)
   backward_trials = trials.count(trial => trial.runs_backward())
   columns = columns_of(survey.styles, shares, order)
-  Chart { rows, columns, direction, brackets, backward_trials, settings }
+  Chart {
+    rows,
+    columns,
+    direction,
+    brackets,
+    backward_trials,
+    settings,
+    trials: proof_only(trials),
+  }
 }
 
 fn row_of(section: Section) -> Row { Row { section, percents: percentages(section.counts) } }
+
+fn sections_of(rows: [Row]) -> List<Section> { rows.map(row => row.section) }
 
 // The styles go in the order that they flourish, so that the spindles step across the page.
 fn columns_of(styles: [Text], shares: Shares, order: [Size]) -> List<Column> {

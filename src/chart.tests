@@ -32,3 +32,20 @@ test "the order of the file's rows doesn't matter, even where the counts tie" {
 }
 
 expect chart_of("Only,1790,1,,,").names() == "Only"
+
+// No order of these is sure, and the dates barely tell which way up they go.
+const doubtful = "A,,1,,9,3\nB,1750,3,,5,5\nC,1751,4,,4,5\nD,,6,1,1,4\nE,,7,3,,2\nF,,3,9,,1"
+
+test "the doubt on a chart is what its seed, resamples and tolerance give" {
+  settings = Settings {
+    seed: each(1, 2, -7),
+    resamples: each(1, 30),
+    tolerance: each(0, 5, 40, 100),
+  }
+
+  chart = arrange(survey.parse("section,year,Urn,Obelisk,Skull,Cherub\n{doubtful}"), settings)
+  trials = doubt.run_trials(chart.rows.map(row => row.section), settings.resamples, settings.seed)
+  expect chart.settings == settings
+  expect chart.brackets == doubt.find_brackets(trials, 6, settings.tolerance)
+  expect chart.backward_trials == trials.count(trial => trial.runs_backward())
+}
