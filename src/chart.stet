@@ -1,6 +1,6 @@
 // Works out all that the chart says. Where it goes on the page is left to picture.stet.
 import random
-import ./dates { fix_direction }
+import ./dates { fix_direction, is_later }
 import ./doubt { Bracket, Percent, Trial, covers_every_change, is_earned }
 import ./percent { are_fair, percentages }
 import ./search
@@ -47,10 +47,19 @@ pub type Chart {
     }
   }
   // The doubt comes from resampling these rows, with the settings that the chart names.
-  claim @trials == doubt.run_trials(sections_of(@rows), @settings.resamples, @settings.seed)
+  claim @trials
+    == doubt.run_trials(@rows.map(row => row.section), @settings.resamples, @settings.seed)
   claim @trials.size == @settings.resamples
   claim covers_every_change(@brackets, @trials, @rows.size, @settings.tolerance)
   claim every bracket in @brackets { is_earned(bracket, @trials, @rows.size, @settings.tolerance) }
+  // A bracket never puts in doubt what the dates of its two ends have settled.
+  claim every bracket in @brackets {
+    bracket.first < bracket.last < @rows.size
+      and if @rows[bracket.first].section.year is some(first)
+          and @rows[bracket.last].section.year is some(last) {
+            first == last
+          }
+  }
   claim @backward_trials == @trials.count(trial => trial.runs_backward())
 
 pub fn arrange(survey: Survey, settings: Settings) -> Chart {
@@ -74,8 +83,17 @@ pub fn arrange(survey: Survey, settings: Settings) -> Chart {
   prove range_list(0, years.size).map(number => survey.sections[number]) == survey.sections
   prove rows.map(row => row.section) == order.map(number => survey.sections[number])
 
-  trials = doubt.run_trials(sections_of(rows), settings.resamples, settings.seed)
+  trials = doubt.run_trials(rows.map(row => row.section), settings.resamples, settings.seed)
   brackets = doubt.find_brackets(trials, rows.size, settings.tolerance)
+
+  // A bracket's ends traded places in some trial, and every trial keeps the dates.
+  prove every bracket in brackets {
+    bracket.first < bracket.last < rows.size
+      and not is_later(rows[bracket.last].section.year, rows[bracket.first].section.year)
+  } by {
+    prove any trial in trials { trial.places[bracket.first] > trial.places[bracket.last] }
+  }
+
   backward_trials = trials.count(trial => trial.runs_backward())
   columns = columns_of(survey.styles, shares, order)
   Chart {
@@ -90,8 +108,6 @@ pub fn arrange(survey: Survey, settings: Settings) -> Chart {
 }
 
 fn row_of(section: Section) -> Row { Row { section, percents: percentages(section.counts) } }
-
-fn sections_of(rows: [Row]) -> List<Section> { rows.map(row => row.section) }
 
 // The styles go in the order that they flourish, so that the spindles step across the page.
 fn columns_of(styles: [Text], shares: Shares, order: [Size]) -> List<Column> {

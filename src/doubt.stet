@@ -1,9 +1,9 @@
 // Finds the sections whose order changes when the counts are resampled.
 import parallel
-import random
+import random { Rng }
 import ./dates { fix_direction }
 import ./resample { redraw }
-import ./search
+import ./search { is_order }
 import ./spindles { Shares }
 import ./survey { Section }
 
@@ -21,24 +21,56 @@ pub data Bracket { first: Size, last: Size, swaps: Size }
 // Orders `count` resamples of `rows`, which are the sections as the chart has them.
 pub fn run_trials(rows: [Section], count: Size, seed: Int) -> List<Trial> {
   claim result.size == count
+  claim every trial in result { is_possible(trial, rows) }
 
-  years = rows.map(section => section.year)
-  has_direction = fix_direction(years)
+  has_direction = fix_direction(rows.map(section => section.year))
   parallel.filled_by(count, number => {
     // The chart's own search uses stream 0.
     var rng = random.stream(seed, number + 1)
-    shares = Shares.of(rows.map(section => redraw(section.counts, edit rng)))
-    order = search.best_order(shares, years, starts, edit rng)
-    trial = Trial.of(order)
-
-    // Without a direction, an order that's upside down is the same order.
-    if not has_direction and trial.runs_backward() { Trial.of(order.reversed()) } else { trial }
+    run_trial(rows, has_direction, edit rng)
   })
 }
 
+fn run_trial(rows: [Section], has_direction: Bool, edit rng: Rng) -> Trial {
+  proved require has_direction == fix_direction(rows.map(section => section.year))
+  claim is_possible(result, rows)
+
+  shares = Shares.of(rows.map(section => redraw(section.counts, edit rng)))
+  order = search.best_order(shares, rows.map(section => section.year), starts, edit rng)
+  trial = Trial.of(order)
+
+  // Without a direction, an order that's upside down is the same order.
+  proof permutation_transitive(order.reversed(), order, range_list(0, rows.size))
+  if not has_direction and trial.runs_backward() { Trial.of(order.reversed()) } else { trial }
+}
+
+// Each section has a row to itself, and none is above one with an earlier year.
+pub spec fn is_possible(trial: Trial, rows: [Section]) -> Bool {
+  trial.places.size == rows.size and every one, place in trial.places {
+    place < rows.size and every other, other_place in trial.places {
+      (one == other or place != other_place)
+        and if rows[one].year is some(first)
+            and rows[other].year is some(second)
+            and first < second {
+              place < other_place
+            }
+    }
+  }
+}
+
 fn Trial.of(order: [Size]) -> Trial {
+  proved require is_order(order, order.size)
+  claim result.places.size == order.size
+  claim every row, place in result.places { order.get(place) == row }
+
   var places = List<Size>.filled(order.size, 0)
-  for place, row in order { places[row] = place }
+  for place, row in order {
+    invariant places.size == order.size
+    invariant every placed in order[..place] { order.get(places[placed]) == placed }
+
+    places[row] = place
+  }
+
   Trial { places }
 }
 

@@ -3,8 +3,8 @@ import ./survey
 fn trials_of(orders: [List<Size>]) -> List<Trial> { orders.map(order => Trial.of(order)) }
 
 // The sections have to be named in the chart's order.
-fn resampled(rows: Str, seed: Int = 1) -> List<Trial> {
-  run_trials(survey.parse("section,year,Skull,Cherub,Urn\n{rows}").sections, 100, seed)
+fn resampled(rows: Str, seed: Int = 1, count: Size = 100) -> List<Trial> {
+  run_trials(survey.parse("section,year,Skull,Cherub,Urn\n{rows}").sections, count, seed)
 }
 
 fn spans(trials: [Trial]) -> List<(Int, Int)> {
@@ -49,3 +49,29 @@ test "the seed decides the trials" {
   expect resampled(rows, 7) == resampled(rows, 7)
   expect resampled(rows, 7) != resampled(rows, 8)
 }
+
+// Of 4,096 equally likely redraws, C has more skulls than B in 525, and as many in 886. It belongs
+// above B in all of the first and half of the second, which makes 968, give or take 27.
+test "two sections trade places as often as their counts make likely" {
+  trials = resampled("A,1700,50,0,0\nB,,3,1,0\nC,,2,2,0\nD,1800,0,50,0", count: 4096)
+  expect (trials.count(trial => trial.places[1] > trial.places[2]) - 968).abs() < 3 * 27
+}
+
+test "a trial runs backward if its sections are nearer to their rows upside down" (
+  size: u8,
+  seed: u8,
+) {
+  var order = List<Size>.filled_by(Int(size) % 8, row => row), rng = random.new(seed)
+  rng.shuffle(edit order)
+
+  var upright = 0, upside_down = 0
+  for place, row in order {
+    upright += (place - row).pow(2)
+    upside_down += (order.size - 1 - place - row).pow(2)
+  }
+
+  expect Trial.of(order).runs_backward() == (upside_down < upright)
+}
+
+// This one is as near to either way up.
+expect not Trial.of([1, 3, 0, 2]).runs_backward()

@@ -8,6 +8,7 @@ const negligible = 1e-18
 // Draws as many stones as the section has, each from its own stones with replacement.
 pub fn redraw(counts: Counts, edit rng: Rng) -> Counts {
   claim result.size == counts.size and result.sum() == counts.sum()
+  claim every style, count in counts { count > 0 or result[style] == 0 }
 
   var drawn = List<Count>(), to_draw = counts.sum(), pool = counts.sum()
   for style, count in counts {
@@ -29,6 +30,7 @@ fn binomial(draws: Count, chances: Count, pool: Count, edit rng: Rng) -> Count {
   require chances <= pool
   claim result <= draws
   claim if 0 < chances == pool { result == draws }
+  claim if chances == 0 { result == 0 }
 
   if chances == 0 { return 0 }
   if chances == pool { return draws }
