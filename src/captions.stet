@@ -36,6 +36,11 @@ pub fn share_of_resamples(times: Size, chart: Chart) -> Text {
 }
 
 fn direction_note(chart: Chart) -> Text {
+  claim result.starts_with("Direction unknown") == (chart.direction is :unknown)
+  claim result.starts_with("The known dates put the older sections at the top, but only weakly")
+    == (chart.direction is :oldest_first
+      and chart.backward_trials * 100 > chart.settings.tolerance * chart.settings.resamples)
+
   Settings { resamples, tolerance, .. } = chart.settings
   match chart.direction {
     :unknown =>
@@ -49,6 +54,8 @@ fn direction_note(chart: Chart) -> Text {
 }
 
 fn bracket_note(chart: Chart) -> Text {
+  claim result.starts_with("No two sections traded places") == chart.brackets.is_empty()
+
   Settings { seed, resamples, tolerance } = chart.settings
   share = if tolerance == 0 { "any" } else { "over {tolerance}%" }
   how_often = "in {share} of {resamples.with_noun("resample", "resamples")} (seed {seed})"

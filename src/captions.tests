@@ -1,0 +1,26 @@
+import ./doubt { Percent }
+import ./survey
+
+// The dates of B and C point the right way, but their counts are close enough to cross.
+fn weakly_dated(tolerance: Percent, seed: Int = 1) -> Chart {
+  counted = survey.parse("section,year,Urn,Skull\nA,,10,90\nB,1750,48,52\nC,1751,54,46\nD,,90,10")
+  chart.arrange(counted, Settings { seed, resamples: 50, tolerance })
+}
+
+test "the warning needs more upside-down resamples than the tolerance" {
+  seed = each(1..4)
+  percent = 2 * weakly_dated(0, seed).backward_trials
+  expect 5 < percent < 50
+
+  expect notes(weakly_dated(each(0, percent - 1), seed))[0]
+    == "The known dates put the older sections at the top, but only weakly: {percent}% of the resamples came out the other way up."
+  expect notes(weakly_dated(each(percent, 100), seed))[0]
+    == "The known dates put the older sections at the top. Rows show order, and not equal steps of time."
+}
+
+test "a share of the resamples is rounded up" {
+  counted = survey.parse("section,year,Urn\nA,,1")
+  arranged = chart.arrange(counted, Settings { seed: 1, resamples: 300, tolerance: 5 })
+  expect [1, 15, 16, 300].map(times => share_of_resamples(times, arranged))
+    == ["1%", "5%", "6%", "100%"]
+}
