@@ -36,7 +36,11 @@ pub fn share_of_resamples(times: Size, chart: Chart) -> Text {
 }
 
 fn direction_note(chart: Chart) -> Text {
-  claim result.starts_with("Direction unknown") == (chart.direction is :unknown)
+  claim if chart.direction is :unknown {
+    result
+      == "Direction unknown: without two different known dates, the order can be read from either end."
+  }
+
   claim result.starts_with("The known dates put the older sections at the top, but only weakly")
     == (chart.direction is :oldest_first
       and chart.backward_trials * 100 > chart.settings.tolerance * chart.settings.resamples)

@@ -3,8 +3,8 @@ import random
 import ./dates { fix_direction, is_later }
 import ./doubt { Bracket, Percent, Trial, covers_every_change, is_earned }
 import ./percent { are_fair, percentages }
-import ./search
-import ./spindles { Share, Shares }
+import ./search { is_order }
+import ./spindles { Share, Shares, is_outline, is_share }
 import ./survey { Section, Survey }
 
 const starts = 100
@@ -46,6 +46,10 @@ pub type Chart {
       one.section.year is some(first) and other.section.year is some(second) and first != second
     }
   }
+  // Each style has one column, whose bars are that style's shares of the rows.
+  claim is_order(@columns.map(column => column.style), @columns.size)
+  claim every row in @rows { row.section.counts.size == @columns.size }
+  claim every column in @columns { is_drawn_from(column, @rows) }
   // The doubt comes from resampling these rows, with the settings that the chart names.
   claim @trials
     == doubt.run_trials(@rows.map(row => row.section), @settings.resamples, @settings.seed)
@@ -62,9 +66,16 @@ pub type Chart {
   }
   claim @backward_trials == @trials.count(trial => trial.runs_backward())
 
+pub spec fn is_drawn_from(column: Column, rows: [Row]) -> Bool {
+  column.bars.size == rows.size
+    and is_outline(column.outline, column.bars)
+    and every at, row in rows { is_share(column.bars[at], row.section.counts, column.style) }
+}
+
 pub fn arrange(survey: Survey, settings: Settings) -> Chart {
   // No section is lost, repeated or changed.
   claim is_permutation(result.rows.map(row => row.section), survey.sections)
+  claim every column in result.columns { survey.styles.get(column.style) == column.name }
   claim result.settings == settings
 
   years = survey.sections.map(section => section.year)
@@ -111,11 +122,25 @@ fn row_of(section: Section) -> Row { Row { section, percents: percentages(sectio
 
 // The styles go in the order that they flourish, so that the spindles step across the page.
 fn columns_of(styles: [Text], shares: Shares, order: [Size]) -> List<Column> {
+  require shares.by_style.size == styles.size
+  claim is_order(result.map(column => column.style), styles.size)
+  claim every column in result {
+    styles.get(column.style) == column.name
+      and shares.by_style.get(column.style) is some(own)
+      and column.bars.size == order.size
+      and (every row, section in order { own.get(section) == column.bars[row] })
+      and is_outline(column.outline, column.bars)
+  }
+
   centers = shares.style_centers(order)
-  columns = List<Column>.filled_by(styles.size, style => {
+  var columns = List<Column>.filled_by(styles.size, style => {
     bars = shares.bars(style, order)
     Column { style, name: styles[style], outline: spindles.outline(bars), bars }
   })
 
-  columns.sorted_by(column => centers[column.style])
+  spec unsorted = columns
+  prove unsorted.map(column => column.style) == range_list(0, styles.size)
+  columns.sort_by(column => centers[column.style])
+  proof permutation_map(columns, unsorted, column => column.style)
+  columns
 }

@@ -11,16 +11,29 @@ pub const whole = 1_000_000
 pub type Share = Int where 0 <= it <= whole
 
 // Each style's share of each section.
-pub type Shares { by_style: List<List<Share>> }
+pub type Shares { pub readonly by_style: List<List<Share>> }
+
+// It's the style's part of the section's stones, rounded down to a millionth.
+pub spec fn is_share(share: Int, counts: [Int], style: Int) -> Bool {
+  counts.get(style) is some(count)
+    and share * counts.sum() <= count * 1_000_000 < (share + 1) * counts.sum()
+}
 
 pub fn Shares.of(sections: [Counts]) -> Shares {
   require sections.size > 0
-
-  var by_style = List.filled(sections[0].size, List<Share>())
-  for counts in sections {
-    stones = counts.sum()
-    for style, count in counts { by_style[style].push(count * whole / stones) }
+  claim result.by_style.size == sections[0].size
+  claim every style, shares in result.by_style {
+    shares.size == sections.size
+      and every section, share in shares { is_share(share, sections[section], style) }
   }
+
+  stones = sections.map(counts => counts.sum())
+  by_style = List.filled_by(sections[0].size, style => {
+    List<Share>.filled_by(
+      sections.size,
+      section => sections[section][style] * whole / stones[section],
+    )
+  })
 
   Shares { by_style }
 }
@@ -30,15 +43,55 @@ pub fn Shares.bars(self, style: Size, order: [Size]) -> List<Share> {
   order.map(section => @by_style[style][section])
 }
 
+// The widths hold all of the bars and never dip, and none is wider than it has to be for that.
+pub spec fn is_outline(widths: [Int], bars: [Int]) -> Bool {
+  widths.size == bars.size and every row, width in widths {
+    bars[row] <= width
+      and (every above in 0..=row {
+        every below in row..widths.size { min(widths[above], widths[below]) <= width }
+      })
+      and (any above in 0..=row { width <= bars[above] })
+      and (any below in row..bars.size { width <= bars[below] })
+  }
+}
+
+spec fn is_widest(width: Int, bars: [Int], from: Int, to: Int) -> Bool {
+  0 <= from
+    and to <= bars.size
+    and (every row in from..to { bars[row] <= width })
+    and any row in from..to { bars[row] == width }
+}
+
+// A width is the lesser of the widest bar down to its row, and the widest from there on.
+spec fn is_width_at(row: Int, width: Int, bars: [Int]) -> Bool {
+  0 <= row < bars.size
+    and (every above in 0..=row {
+      every below in row..bars.size { min(bars[above], bars[below]) <= width }
+    })
+    and (any above in 0..=row { width <= bars[above] })
+    and (any below in row..bars.size { width <= bars[below] })
+}
+
 pub fn outline(bars: [Share]) -> List<Share> {
+  claim is_outline(result, bars)
+
   var widths = List<Share>(), widest: Share = 0
-  for bar in bars {
+  for row, bar in bars {
+    invariant widths.size == row
+    invariant if row == 0 { widest == 0 } else { is_widest(widest, bars, 0, row) }
+    invariant every done in 0..row { is_widest(widths[done], bars, 0, done + 1) }
+
     widest = max(widest, bar)
     widths.push(widest)
   }
 
   widest = 0
   for row, bar in reverse bars {
+    invariant widths.size == bars.size
+    invariant if row == bars.size { widest == 0 } else { is_widest(widest, bars, row, bars.size) }
+    invariant every left in 0..row { is_widest(widths[left], bars, 0, left + 1) }
+    invariant every done in row..bars.size { is_width_at(done, widths[done], bars) }
+
     widest = max(widest, bar)
     widths[row] = min(widths[row], widest)
   }
