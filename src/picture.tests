@@ -47,13 +47,18 @@ table Date | cell: Str {
 data Tally { date: Date, skulls: Few, cherubs: Few, urns: u16 }
 type Tallies = List<Tally> where 1 <= it.size <= 8
 
-test "what's printed keeps the rules" (tallies: Tallies) {
+// The sections are named by number.
+fn file_of(tallies: [Tally]) -> Text {
   var file = "section,year,Skull,Cherub,Urn\n"
   for at, tally in tallies {
     file.add("{at},{tally.date.cell},{tally.skulls},{tally.cherubs},{Int(tally.urns) + 1}\n")
   }
 
-  drawing = drawing_of(file)
+  file
+}
+
+test "what's printed keeps the rules" (tallies: Tallies) {
+  drawing = drawing_of(file_of(tallies))
   labels = elements(drawing, "section").sorted_by(label => length(label, "y"))
   expect labels.map(content).sorted().join("") == "01234567"[..tallies.size]
 
@@ -74,6 +79,92 @@ test "what's printed keeps the rules" (tallies: Tallies) {
     word => drawing.replace("bold", "").contains(word) == is_anchored
   )
   expect drawing.contains("Direction unknown") == not is_anchored
+}
+
+// Lengths are written to two decimal places.
+fn is_near(one: F64, other: F64) -> Bool { (one - other).abs() < 0.02 }
+
+// True if a label's baseline lies between these heights.
+fn is_level(label: Str, top: F64, bottom: F64) -> Bool { top < length(label, "y") < bottom }
+
+fn figure(label: Str) -> F64 {
+  content(label).strip_suffix("%")?.to_float() else panic("the label is a percentage")
+}
+
+// Returns the heading that a label is most nearly under.
+fn nearest(headings: [Str], label: Str) -> Str {
+  headings.min_by(heading => (length(heading, "x") - length(label, "x")).abs())
+    else panic("there's a heading")
+}
+
+const commands = ascii_set("MCHVZ")
+
+// Returns a path's upright strokes, each as its x, its top and its bottom.
+fn uprights(path: Str) -> List<(F64, F64, F64)> {
+  steps = attribute(path, "d") else panic("a path has steps")
+  var strokes = List<(F64, F64, F64)>(), x = 0.0, y = 0.0
+  for step in steps.words() {
+    (first, second) = step.trim_chars(commands).cut(',')
+    if first.to_float() is some(value) {
+      if step.starts_with("V") {
+        strokes.push((x, min(y, value), max(y, value)))
+        y = value
+      } else {
+        x = value
+        y = second?.to_float() else y
+      }
+    }
+  }
+
+  strokes
+}
+
+// This goes by where things are on the page, and takes its numbers from the file alone.
+test "each bar, percentage and spindle stands under its own style" (tallies: Tallies) {
+  drawing = drawing_of(file_of(tallies))
+  labels = elements(drawing, "section").sorted_by(label => length(label, "y"))
+  rows = labels.map(label => {
+    tally = tallies[content(label).to_int() else panic("sections are named by number")]
+    [tally.skulls, tally.cherubs, Int(tally.urns) + 1]
+  })
+
+  headings = elements(drawing, "style")
+  expect headings.map(content).sorted() == ["Cherub", "Skull", "Urn"]
+  for heading in headings {
+    style = ["Skull", "Cherub", "Urn"].find(content(heading)) else panic("it's one of the three")
+    center = length(heading, "x")
+    shares = rows.map(counts => F64(counts[style]) / F64(counts.sum()))
+    for row, label in labels {
+      bars = elements(drawing, "bar").filter(bar => {
+        is_level(label, length(bar, "y"), length(bar, "y") + length(bar, "height"))
+          and is_near(length(bar, "x") + length(bar, "width") / 2.0, center)
+      })
+
+      percents = elements(drawing, "percent").filter(percent => {
+        length(percent, "y") == length(label, "y") and nearest(headings, percent) == heading
+      })
+
+      expect bars.size == percents.size and bars.size == min(rows[row][style], 1)
+      for bar in bars {
+        expect is_near(length(bar, "width"), max(170.0 * shares[row], 1.0))
+      }
+
+      for percent in percents { expect (figure(percent) - 100.0 * shares[row]).abs() < 1.0 }
+
+      // The spindle reaches as far as the widest bars on both sides of this row do.
+      reach = 85.0 * min(shares[..=row].max() else 0.0, shares[row..].max() else 0.0)
+      edges = elements(drawing, "spindle").map(spindle => {
+        uprights(spindle)
+          .filter(((_, top, bottom)) => is_level(label, top, bottom))
+          .map(edge => edge.0)
+          .sorted()
+      })
+
+      expect edges.count(
+        xs => xs.size == 2 and is_near(xs[0], center - reach) and is_near(xs[1], center + reach)
+      ) == 1
+    }
+  }
 }
 
 test "bars are centered under their own style, at one scale" {
@@ -114,6 +205,39 @@ test "a bracket spans just the sections in doubt" {
   expect rows[0] < ends[0] < rows[1] and rows[2] < ends[1] < rows[3]
   expect elements(drawing, "swaps").size == 1
   expect drawing.contains("Sections that traded places in over 5% of 20 resamples (seed 1)")
+}
+
+test "each bracket spans its own rows, beside its own figure" (tallies: Tallies, tolerance: Few) {
+  // With so few urns, many sections are in doubt.
+  file = file_of(tallies.map(tally => Tally { ..tally, urns: tally.urns % 5 }))
+  arranged =
+    chart.arrange(survey.parse(file), Settings { seed: 1, resamples: 20, tolerance: 5 * tolerance })
+  drawing = draw(arranged, "Title")
+  labels = elements(drawing, "section").sorted_by(label => length(label, "y"))
+
+  var seen = List<Bracket>(), lines = List<(F64, F64, F64)>()
+  for path in elements(drawing, "bracket") {
+    [(x, top, _), (_, _, bottom)] = uprights(path) else panic("a bracket has two halves")
+    [label] = elements(drawing, "swaps")
+        .filter(swaps => length(swaps, "x") == x and is_level(swaps, top, bottom))
+      else panic("a bracket has one figure")
+    (some(first), some(last)) = (
+      labels.find_where(row => is_level(row, top, bottom)),
+      labels.find_last_where(row => is_level(row, top, bottom)),
+    ) else panic("a bracket spans rows")
+    seen.push(Bracket {
+      first,
+      last,
+      swaps: (figure(label) / 5.0).to_int(0, 20) else panic("it's up to 100%"),
+    })
+
+    // No bracket is drawn over another, or off the page.
+    expect lines.all(line => line.0 != x or line.2 < top or bottom < line.1)
+    expect x + lane_width / 2.0 < length(drawing, "width")
+    lines.push((x, top, bottom))
+  }
+
+  expect seen == arranged.brackets and elements(drawing, "swaps").size == seen.size
 }
 
 test "a settled order has no brackets, and says so" {
