@@ -35,8 +35,8 @@
 - Without a direction, the end section whose name sorts first is at the top, and a resample that
   comes out upside down is turned over before it's compared.
 - With a direction, the chart warns if more resamples than the tolerance come out upside down.
-- Equally good orders are chosen among at random, so sections that the counts can't tell apart are
-  bracketed.
+- Each of the equally good orders that the search finds is as likely to be chosen, so sections that
+  the counts can't tell apart are bracketed.
 - Brackets may overlap, and one that lies inside another is left out. Their figures are rounded up.
 - A section with fewer than 20 stones is starred, since resampling can understate its doubt.
 - `--out` is refused if that file holds exactly the counts that were read.

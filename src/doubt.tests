@@ -75,3 +75,11 @@ test "a trial runs backward if its sections are nearer to their rows upside down
 
 // This one is as near to either way up.
 expect not Trial.of([1, 3, 0, 2]).runs_backward()
+
+test "a pair that could go at either end is put at each in half of the trials" {
+  file = "section,year,A,B,C,D\na,1700,90,10,0,0\nb,1720,10,90,0,0\nc,,0,0,90,10\nd,,0,0,10,90"
+  trials = run_trials(survey.parse(file).sections, 2500, each(1, 2))
+
+  // Chance alone moves this by about 25.
+  expect (trials.count(trial => trial.places[2] < trial.places[0]) - 1250).abs() < 3 * 25
+}

@@ -16,37 +16,52 @@ pub fn best_order(shares: Shares, years: [Year?], starts: Int, edit rng: Rng) ->
   claim is_order(result, years.size)
   claim keeps_dates(result, years)
 
-  var best = List<Size>.filled_by(years.size, section => section)
-  prove best == range_list(0, years.size)
-  rng.shuffle(edit best)
-  sort_dated(edit best, years)
+  var first = random_order(years.size, edit rng)
+  sort_dated(edit first, years)
+
+  // Each is listed once, so that one that's easier to reach is no likelier to be picked.
+  var best: List<List<Size>> = [first], least = shares.dips(first)
   for start in 0..starts {
     // The proof finds these invariants by itself, but only by a long search.
-    invariant is_order(best, years.size) and keeps_dates(best, years)
+    invariant every tied in best { is_order(tied, years.size) and keeps_dates(tied, years) }
 
-    var order = copy best
-    rng.shuffle(edit order)
-    prove is_order(order, years.size)  // Shuffling loses no section.
+    var order = random_order(years.size, edit rng)
 
     // Rough orders are much alike, so a third of the starts stay random to reach what they miss.
     if start % 3 != 2 { rough_out(edit order, shares) }
 
     // A start is as likely to run against the dates as with them, so try it both ways up.
     for _ in 0..2 {
-      // Both orders still hold every section, and the best one keeps the dates.
+      // The orders still hold every section, and the best ones keep the dates.
       invariant is_order(order, years.size)
-        and is_order(best, years.size)
-        and keeps_dates(best, years)
+        and every tied in best { is_order(tied, years.size) and keeps_dates(tied, years) }
 
       // Reversing only rearranges the sections.
       proof permutation_transitive(order.reversed(), order, range_list(0, years.size))
       order.reverse()
       settled = settle(order, shares, years, edit rng)
-      if shares.dips(settled) < shares.dips(best) { best = settled }
+      proof permutation_transitive(settled, order, range_list(0, years.size))
+      prove is_order(settled, years.size) and keeps_dates(settled, years)
+
+      dips = shares.dips(settled)
+      if dips < least {
+        (best, least) = ([settled], dips)
+      } else if dips == least {
+        best.push_unique(settled)
+      }
     }
   }
 
-  best
+  best[rng.below(best.size)]
+}
+
+fn random_order(size: Size, edit rng: Rng) -> List<Size> {
+  claim is_order(result, size)
+
+  var order = List<Size>.filled_by(size, section => section)
+  prove order == range_list(0, size)
+  rng.shuffle(edit order)
+  order
 }
 
 // Repeatedly moves each section toward where its styles are centered. This finds the broad sweep of
@@ -67,9 +82,13 @@ fn settle(start: [Size], shares: Shares, years: [Year?], edit rng: Rng) -> List<
 
   var order = copy start, has_improved = true
   sort_dated(edit order, years)
+
+  // Taking turns from the top down would send more misplaced sections down than up.
+  var turns = copy start
+  rng.shuffle(edit turns)
   while has_improved {
     has_improved = false
-    for section in start {
+    for section in turns {
       if reinsert(edit order, section, shares, years, edit rng) { has_improved = true }
     }
   }
@@ -104,7 +123,7 @@ fn reinsert(
 // Returns the position of the least cost, with the same chance for each of several that tie.
 fn pick_cheapest(costs: [Int], edit rng: Rng) -> Size {
   require costs.size > 0
-  claim result < costs.size
+  claim result < costs.size and every cost in costs { costs[result] <= cost }
 
   var cheapest = 0, ties = 1
   for at in 1..costs.size {

@@ -16,18 +16,35 @@ fn clear_cemetery(size: Size) -> Shares {
   }))
 }
 
-// Tries every order that begins with `placed` and keeps the dates.
-fn least_dips(shares: Shares, years: [Year?], placed: List<Size>) -> Int {
-  if placed.size == years.size { return shares.dips(placed) }
+// Returns every order that begins with `placed` and keeps the dates.
+fn all_orders(years: [Year?], placed: List<Size> = []) -> List<List<Size>> {
+  if placed.size == years.size { return [placed] }
 
-  var least = Int.max_value()
+  var orders = List<List<Size>>()
   for next in 0..years.size {
     if placed.has(next) { continue }
     if years[next] is some(year) and placed.any(above => (years[above] else 0) > year) { continue }
-    least = min(least, least_dips(shares, years, placed + [next]))
+    orders.append(all_orders(years, placed + [next]))
   }
 
-  least
+  orders
+}
+
+fn least_dips(shares: Shares, years: [Year?]) -> Int {
+  all_orders(years).map(order => shares.dips(order)).min() else panic("some order keeps the dates")
+}
+
+// Expects that `count` orders are equally good, and that a resample's search gives each its share.
+fn expect_even_ties(shares: Shares, years: [Year?], count: Size) {
+  least = least_dips(shares, years)
+  best = all_orders(years).filter(order => shares.dips(order) == least)
+  expect best.size == count
+
+  var seen = Map<List<Size>, Int>(), rng = random.new(1)
+  for _ in 0..1000 * count { seen.increment(best_order(shares, years, 12, edit rng)) }
+
+  // Chance alone moves each of these by about 30.
+  for order in best { expect 900 < (seen.get(order) else 0) < 1100 }
 }
 
 test "a small cemetery gets as good an order as trying them all" (
@@ -37,7 +54,7 @@ test "a small cemetery gets as good an order as trying them all" (
   shares = Shares.of(sections.map(((a, b, c, _)) => [a, b, c + 1]))
   years: List<Year?> = sections.map(section => section.3)
   var rng = random.new(seed)
-  expect shares.dips(best_order(shares, years, 100, edit rng)) == least_dips(shares, years, [])
+  expect shares.dips(best_order(shares, years, 100, edit rng)) == least_dips(shares, years)
 }
 
 test "a large cemetery's order is recovered, and two dates turn it the right way up" {
@@ -68,5 +85,32 @@ test "the best order is found where no rough order leads to it" {
   shares = Shares.of([[1, 1, 1], [4, 0, 4], [3, 4, 5], [3, 3, 1], [0, 0, 1]])
   years: List<Year?> = [1700, 1700, none, 1702, 1701]
   var rng = random.new(0)
-  expect shares.dips(best_order(shares, years, 100, edit rng)) == least_dips(shares, years, [])
+  expect shares.dips(best_order(shares, years, 100, edit rng)) == least_dips(shares, years)
+}
+
+test "sections that share no style with the dated ones go above them as often as below" {
+  shares = Shares.of([[90, 10, 0, 0], [10, 90, 0, 0], [0, 0, 90, 10], [0, 0, 10, 90]])
+  expect_even_ties(shares, [1700, 1720, none, none], 4)
+}
+
+test "an order that's hard to reach is picked as often as an equally good one" {
+  shares = Shares.of([[1, 0, 1, 0], [1, 0, 2, 0], [1, 0, 0, 0], [1, 1, 0, 1], [1, 1, 0, 1]])
+  expect_even_ties(shares, [none, 1710, none, 1700, 1700], 4)
+}
+
+// Where there are more ties than starts, only this keeps the choice even.
+test "a split pair joins up above the dated sections as often as below" {
+  shares = Shares.of([[90, 10, 0, 0], [10, 90, 0, 0], [0, 0, 90, 10], [0, 0, 10, 90]])
+  var above = 0, rng = random.new(1)
+  for _ in 0..1000 {
+    if settle([2, 0, 1, 3], shares, [1700, 1720, none, none], edit rng)[0] != 0 { above += 1 }
+  }
+
+  expect 450 < above < 550
+}
+
+test "each of the cheapest rows is as likely to be picked" {
+  var picks = [0; 6], rng = random.new(1)
+  for _ in 0..3000 { picks[pick_cheapest([5, 5, 2, 2, 9, 2], edit rng)] += 1 }
+  for row in [2, 3, 5] { expect 900 < picks[row] < 1100 }
 }
