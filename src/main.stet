@@ -19,7 +19,14 @@ data Options {
 
 Options is cli.Cli { file as "FILE", out as "-o --out" }
 
-type Failure = unreadable(io.Error) | mistake(survey.Mistake) | out_is_input | unwritten(io.Error)
+type Failure = unreadable(io.Error) | mistake(survey.Mistake) | out_is_counts | unwritten(io.Error)
+
+// Saving the chart is the only write, and it's never to a file that was found to hold counts.
+claim never uses files except [files.read, io.save_or_print]
+
+claim before io.save_or_print(out, _) {
+  if out is some(path) { last holds_counts(path) returned false }
+}
 
 fn main() -> u8 {
   options = cli.read<Options>("seriate") catch e { return cli.report(e) }
@@ -27,7 +34,7 @@ fn main() -> u8 {
     return match failure {
       :mistake(mistake) => io.report(1, "seriate: {system.unquoted_line(mistake.message)}")
       :unreadable(e) => io.report(2, "seriate: {e}")
-      :out_is_input => io.report(2, "seriate: --out would overwrite the counts")
+      :out_is_counts => io.report(2, "seriate: --out would overwrite the counts")
       :unwritten(e) => io.report(3, "seriate: the chart wasn't written: {e}")
     }
   }
@@ -41,8 +48,8 @@ fn run(options: Options) {
 
   out = options.out?.path()
   if out is some(path) {
-    is_input = holds(path, input) catch e { fail Failure.unwritten(e) }
-    if is_input { fail Failure.out_is_input }
+    is_counts = holds_counts(path) catch e { fail Failure.unwritten(e) }
+    if is_counts { fail Failure.out_is_counts }
   }
 
   Options { seed, resamples, tolerance, .. } = options
@@ -51,8 +58,9 @@ fn run(options: Options) {
   io.save_or_print(out, add => add(drawing)) catch e { fail Failure.unwritten(e) }
 }
 
-// This goes by contents and not by name, since the counts may have come through standard input.
-fn holds(path: Path, contents: [u8]) -> Bool {
+// This goes by contents and not by name, since the counts may have come through standard input, and
+// been sorted or filtered on the way.
+fn holds_counts(path: Path) -> Bool {
   stat = io.stat(path) else return false
-  stat.kind is :file and stat.size == contents.size and io.read(path) == contents
+  stat.kind is :file and stat.size > 0 and survey.has_header(io.read(path))
 }

@@ -57,6 +57,25 @@ test "--out never overwrites the counts" with scenarios {
   })
 }
 
+test "--out spares counts that were changed on their way in, and another survey's" with scenarios {
+  with_tool(() => {
+    // As in `grep -v Empty all.csv | seriate - -o all.csv`.
+    all = counts + "Empty,,0,0,0\n"
+    write_file("all.csv", all)
+    expect run_command(each("- -o all.csv", "counts.csv -o all.csv"), input: counts)
+      == CommandResult { exit_code: 2, stderr: "seriate: --out would overwrite the counts\n" }
+    expect read_file("all.csv") == all
+  })
+}
+
+test "--out replaces an earlier chart" with scenarios {
+  with_tool(() => {
+    expect run_command("counts.csv -o chart.svg --title a,section,year,b") == CommandResult {}
+    expect run_command("counts.csv -o chart.svg") == CommandResult {}
+    expect read_file("chart.svg") == run_command("counts.csv").stdout
+  })
+}
+
 test "whatever fails, the saved chart is the old one or the new one" with scenarios {
   with_tool(() => {
     write_file("chart.svg", "an earlier chart")
