@@ -106,7 +106,7 @@ pub fn arrange(survey: Survey, settings: Settings) -> Chart {
   }
 
   backward_trials = trials.count(trial => trial.runs_backward())
-  columns = columns_of(survey.styles, shares, order)
+  columns = columns_of(survey, shares, order)
   Chart {
     rows,
     columns,
@@ -121,11 +121,11 @@ pub fn arrange(survey: Survey, settings: Settings) -> Chart {
 fn row_of(section: Section) -> Row { Row { section, percents: percentages(section.counts) } }
 
 // The styles go in the order that they flourish, so that the spindles step across the page.
-fn columns_of(styles: [Text], shares: Shares, order: [Size]) -> List<Column> {
-  require shares.by_style.size == styles.size
-  claim is_order(result.map(column => column.style), styles.size)
+fn columns_of(survey: Survey, shares: Shares, order: [Size]) -> List<Column> {
+  require shares.by_style.size == survey.styles.size
+  claim is_order(result.map(column => column.style), survey.styles.size)
   claim every column in result {
-    styles.get(column.style) == column.name
+    survey.styles.get(column.style) == column.name
       and shares.by_style.get(column.style) is some(own)
       and column.bars.size == order.size
       and (every row, section in order { own.get(section) == column.bars[row] })
@@ -133,14 +133,14 @@ fn columns_of(styles: [Text], shares: Shares, order: [Size]) -> List<Column> {
   }
 
   centers = shares.style_centers(order)
-  var columns = List<Column>.filled_by(styles.size, style => {
+  var columns = List<Column>.filled_by(survey.styles.size, style => {
     bars = shares.bars(style, order)
-    Column { style, name: styles[style], outline: spindles.outline(bars), bars }
+    Column { style, name: survey.styles[style], outline: spindles.outline(bars), bars }
   })
 
   spec unsorted = columns
-  prove unsorted.map(column => column.style) == range_list(0, styles.size)
-  columns.sort_by(column => centers[column.style])
+  prove unsorted.map(column => column.style) == range_list(0, survey.styles.size)
+  columns.sort_by(column => (survey.lacks(column.style), centers[column.style]))
   proof permutation_map(columns, unsorted, column => column.style)
   columns
 }

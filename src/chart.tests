@@ -49,3 +49,8 @@ test "the doubt on a chart is what its seed, resamples and tolerance give" {
   expect chart.brackets == doubt.find_brackets(trials, 6, settings.tolerance)
   expect chart.backward_trials == trials.count(trial => trial.runs_backward())
 }
+
+test "a style with no stones is last, even after one too rare to have a share" {
+  chart = chart_of("A,1700,0,1,3000000,0\nB,1800,0,0,0,5")
+  expect chart.columns.last()?.name == "Urn"
+}

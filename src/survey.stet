@@ -16,6 +16,10 @@ pub data Section { name: Text, year: Year?, counts: Counts }
 pub data Survey { styles: List<Text>, sections: List<Section> }
   where sections.size > 0 and every section in sections { section.counts.size == styles.size }
 
+pub fn Survey.lacks(self, style: Size) -> Bool {
+  @sections.all(section => section.counts[style] == 0)
+}
+
 // What's wrong with the file, in words for the person who has to mend it.
 pub data Mistake { message: Text }
 
