@@ -26,3 +26,16 @@ expect percentages([1, 1, 1]) == [34, 33, 33]
 expect percentages([1, 0, 2]) == [33, 0, 67]
 expect percentages([1, 1, 1, 1, 1, 1]) == [17, 17, 17, 17, 16, 16]
 expect percentages([1, 999_999_999]) == [0, 100]
+
+test "the points left over go to the largest remainders, and then to the earlier style" (
+  some_counts: List<u8>,
+) {
+  counts: Counts = some_counts.map(count => Int(count)) + [1]
+  stones = counts.sum()
+  var expected = counts.map(count => 100 * count / stones)
+  claimants = List
+    .filled_by(counts.size, style => style)
+    .sorted_by(style => (-(100 * counts[style] % stones), style))
+  for style in claimants[..100 - expected.sum()] { expected[style] += 1 }
+  expect percentages(counts) == expected
+}

@@ -1,3 +1,5 @@
+import random
+
 // Returns why the file is refused, or "" if it's accepted.
 fn refusal(file: [u8]) -> Text {
   _ = parse(file) catch e { return e.message }
@@ -63,4 +65,51 @@ test "counts are known by their header, even if they'd be refused" {
   expect has_header("\u{feff};;\r\nUrn; Year ;SECTION\r\n4;1801;\"Old yard")
   expect has_header(concat(["section,year,St", [0xe8], "le\nA,,1"]))
   expect not has_header(each("", "\"", "section,Urn\nA,1", "year,Urn\n1790,1", "<svg>\n</svg>"))
+}
+
+table Oddity | words: Str {
+  plain      | "yard"
+  comma      | "yard, north"
+  quote      | "\"Old\" yard"
+  others     | "a;b|c"
+  accent     | "Pré"
+}
+
+table Mark  | separator: Str {
+  comma     | ","
+  semicolon | ";"
+  tab       | "\t"
+  bar       | "|"
+}
+
+type Third = Int where 0 <= it < max_stones / 3
+data Entry { name: Oddity, year: Year?, counts: [Third; 3] }
+type Entries = List<Entry> where 1 <= it.size <= 30
+
+fn quoted(cell: Str) -> Text { "\"" + cell.replace("\"", "\"\"") + "\"" }
+
+test "every section is read with its own year and counts, however the file is arranged" (
+  entries: Entries,
+  mark: Mark,
+  seed: u8,
+) {
+  var rng = random.new(seed), columns = [0, 1, 2, 3, 4]
+  rng.shuffle(edit columns)
+  styles = columns.filter(column => column < 3)
+
+  var sections = List<Section>(), rows = List<List<Text>>()
+  for number, entry in entries {
+    name = "{number.zero_pad(2)} {entry.name.words}"
+    counts = [entry.counts[0], entry.counts[1], entry.counts[2] + 1]
+    sections.push(Section { name, year: entry.year, counts: styles.map(style => counts[style]) })
+    rows.push(
+      counts.map(count => if count == 0 { "" } else { "{count}" })
+        + [quoted(name), entry.year.map(year => "{year}") else ""]
+    )
+  }
+
+  rng.shuffle(edit rows)
+  header: List<Text> = ["Skull", "Cherub", "Urn", "section", "year"]
+  lines = ([header] + rows).map(cells => columns.map(column => cells[column]).join(mark.separator))
+  expect parse(lines.join("\n")) == Survey { styles: styles.map(style => header[style]), sections }
 }

@@ -26,11 +26,15 @@ def made_up_counts():
     return lines
 
 
-def run(lines, *options):
+def use_one_core():
+    os.sched_setaffinity(0, [min(os.sched_getaffinity(0))])
+
+
+def run(lines, *options, setup=None):
     with open("counts.csv", "w") as file:
         file.write("\n".join(lines))
     command = [os.environ["PROGRAM"], "counts.csv", *options]
-    return subprocess.run(command, check=True, stdout=subprocess.PIPE).stdout
+    return subprocess.run(command, check=True, stdout=subprocess.PIPE, preexec_fn=setup).stdout
 
 
 lines = made_up_counts()
@@ -38,6 +42,10 @@ printed = run(lines)
 run(lines[:1] + lines[:0:-1], "--out", "chart.svg")
 with open("chart.svg", "rb") as saved:
     assert saved.read() == printed, "a second run, on the rows in reverse, gave another chart"
+
+if hasattr(os, "sched_setaffinity"):
+    alone = run(lines, "--resamples", "20", setup=use_one_core)
+    assert alone == run(lines, "--resamples", "20"), "the number of cores changed the chart"
 
 
 def having(name):
