@@ -54,3 +54,9 @@ test "a style with no stones is last, even after one too rare to have a share" {
   chart = chart_of("A,1700,0,1,3000000,0\nB,1800,0,0,0,5")
   expect chart.columns.last()?.name == "Urn"
 }
+
+test "the seed chooses among the chart's equally good orders" {
+  rows = "A,,1,,,\nB,,,1,,\nC,,,,1,"
+  expect Set.of(List.filled_by(30, seed => chart_of(rows, seed).names()))
+    == Set.of(["A B C", "A C B", "B A C"])
+}

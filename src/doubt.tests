@@ -83,3 +83,10 @@ test "a pair that could go at either end is put at each in half of the trials" {
   // Chance alone moves this by about 25.
   expect (trials.count(trial => trial.places[2] < trial.places[0]) - 1250).abs() < 3 * 25
 }
+
+// Fourteen sections that are all alike have so many orders that a repeat means a shared stream.
+test "no resample repeats another, even one of the next seed's" {
+  rows = List.filled_by(14, number => "{number},,1,0,0").join("\n")
+  trials = resampled(rows, 1, 20) + resampled(rows, 2, 20)
+  expect Set.of(trials.map(trial => trial.places)).size == 40
+}

@@ -40,6 +40,14 @@ test "the resampling can be set, within its ranges" with scenarios {
   })
 }
 
+test "the chart is drawn with the options that were given" with scenarios {
+  with_tool(() => {
+    settings = chart.Settings { seed: -9, resamples: 30, tolerance: 12 }
+    expect run_command("counts.csv --seed -9 --resamples 30 --tolerance 12 --title Hill").stdout
+      == picture.draw(chart.arrange(survey.parse(counts), settings), "Hill")
+  })
+}
+
 test "--out saves what would be printed" with scenarios {
   with_tool(() => {
     write_file("chart.svg", "an earlier chart")
