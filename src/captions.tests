@@ -24,3 +24,16 @@ test "a share of the resamples is rounded up" {
   expect [1, 15, 16, 300].map(times => share_of_resamples(times, arranged))
     == ["1%", "5%", "6%", "100%"]
 }
+
+test "the subtitle counts the sections, the stones and the known dates" {
+  counted = survey.parse("section,year,Urn,Skull\nA,,1000,1\nB,1750,20,30\nC,,0,4")
+  expect subtitle(chart.arrange(counted, Settings { seed: 1, resamples: 1, tolerance: 5 }))
+    == "3 sections · 1,055 stones · 1 known date"
+}
+
+test "the note on brackets names the settings, and says if there are none" {
+  expect notes(weakly_dated(7, seed: 3))[2]
+    == "Sections that traded places in over 7% of 50 resamples (seed 3) share a bracket. Its figure is how often its two ends did."
+  expect notes(weakly_dated(99, seed: 2))[2]
+    == "No two sections traded places in over 99% of 50 resamples (seed 2)."
+}

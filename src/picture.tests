@@ -167,6 +167,27 @@ test "each bar, percentage and spindle stands under its own style" (tallies: Tal
   }
 }
 
+test "no bar runs into another, and every note is on the page in full" (tallies: Tallies) {
+  arranged =
+    chart.arrange(survey.parse(file_of(tallies)), Settings { seed: 1, resamples: 20, tolerance: 5 })
+  drawing = draw(arranged, "Title")
+  bars = elements(drawing, "bar").sorted_by(bar => (length(bar, "y"), length(bar, "x")))
+  for at in 1..bars.size {
+    (left, right) = (bars[at - 1], bars[at])
+    expect length(left, "y") + length(left, "height") < length(right, "y")
+      or length(left, "x") + length(left, "width") < length(right, "x")
+  }
+
+  lines = elements(drawing, "note")
+  expect lines.map(content).join(" ").replace("&#39;", "'") == captions.notes(arranged).join(" ")
+  var y =
+    elements(drawing, "section").map(label => length(label, "y")).max() else panic("there's a row")
+  for line in lines {
+    expect y + body_size < length(line, "y") < length(drawing, "height")
+    y = length(line, "y")
+  }
+}
+
 test "bars are centered under their own style, at one scale" {
   drawing = drawing_of("section,year,Urn,Skull\nA,1800,9,1\nB,1700,1,3")
   headings = elements(drawing, "style")
