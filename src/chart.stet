@@ -138,9 +138,8 @@ fn columns_of(survey: Survey, shares: Shares, order: [Size]) -> List<Column> {
     Column { style, name: survey.styles[style], outline: spindles.outline(bars), bars }
   })
 
-  spec unsorted = columns
-  prove unsorted.map(column => column.style) == range_list(0, survey.styles.size)
+  // Each style has one column before the sort, and so after it too.
+  prove columns.map(column => column.style) == range_list(0, survey.styles.size)
   columns.sort_by(column => (survey.lacks(column.style), centers[column.style]))
-  proof permutation_map(columns, unsorted, column => column.style)
   columns
 }

@@ -65,7 +65,6 @@ fn Trial.of(order: [Size]) -> Trial {
 
   var places = List<Size>.filled(order.size, 0)
   for place, row in order {
-    invariant places.size == order.size
     invariant every placed in order[..place] { order.get(places[placed]) == placed }
 
     places[row] = place

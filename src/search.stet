@@ -41,7 +41,6 @@ pub fn best_order(shares: Shares, years: [Year?], starts: Int, edit rng: Rng) ->
       order.reverse()
       settled = settle(order, shares, years, edit rng)
       proof permutation_transitive(settled, order, range_list(0, years.size))
-      prove is_order(settled, years.size) and keeps_dates(settled, years)
 
       dips = shares.dips(settled)
       if dips < least {

@@ -87,8 +87,9 @@ pub fn outline(bars: [Share]) -> List<Share> {
 
   widest = 0
   for row, bar in reverse bars {
-    invariant widths.size == bars.size
     invariant if row == bars.size { widest == 0 } else { is_widest(widest, bars, row, bars.size) }
+
+    // The rows above still have the first pass's widths, and the rest are final.
     invariant every left in 0..row { is_widest(widths[left], bars, 0, left + 1) }
     invariant every done in row..bars.size { is_width_at(done, widths[done], bars) }
 
