@@ -28,8 +28,8 @@ count is 0.
 | `--resamples N` | 200 | how many times to redraw the stones and order them again, up to a million |
 | `--tolerance N` | 5 | bracket sections that trade places in over this percent of the resamples |
 
-It exits with 1 for a mistake in the counts, 2 for a bad option or a file that can't be read, and 3
-if the chart can't be written.
+It exits with 1 for a mistake in the counts, 2 for a bad option, a file that can't be read or an
+`--out` that holds counts, and 3 if the chart can't be written.
 
 On four cores, 100 sections of 10 styles take about 2 seconds, and 300 take about 25. A thousand take
 many minutes. Fewer resamples are quicker.
@@ -46,21 +46,41 @@ many minutes. Fewer resamples are quicker.
   the sections between them may have done so more often or less.
 
 ## What's proved and what's tested
-Proved, for every chart that's worked out:
+The proofs begin with the sections as they were read, and end with the chart as it's worked out,
+before it's drawn. For every such chart:
 - A dated section is never above one with an earlier year.
 - The rows are exactly the sections that were read, with their names, years and counts unchanged.
 - Each row's percentages total 100, and each is less than one point from its exact share.
+- Each style has one column, with its own name. Its bars are that style's shares of the rows, to a
+  millionth, and its spindle is the narrowest that holds them and only rises and then fades.
 - The chart has a direction exactly when two of its rows have different known years.
-- A redrawn section has as many stones as the real one.
-- Given the resampled orders, any two rows that trade places more often than the tolerance share a
-  bracket, and each bracket's two ends do trade places that often.
+- Its resamples are run on its own rows, with the seed and the number that were passed in. Each puts
+  every section in a row of its own, and keeps the dates.
+- Any two rows that trade places in more of those resamples than the tolerance share a bracket. Each
+  bracket's two ends do trade places that often, and never have two different known years.
+- A redrawn section has as many stones as the real one, and no style that the real one lacks.
+- The sentence about direction says that it's unknown if the chart has none. It says "only weakly"
+  exactly when the chart has one, and more resamples than the tolerance were judged upside down.
+  Judging that is only tested.
+
+It's also proved that saving the chart is the program's only write to a file, and that it only
+happens after `--out` was checked for counts and none were found. Recognizing counts is only tested,
+and the check is made once, before the search.
 
 Only tested:
-- Reading the CSV file, and drawing the SVG. The tests read the SVG back, and check its order, its
-  printed percentages and stone counts, its brackets and what it says about direction.
+- Reading the CSV file, with generated files in any order of rows and columns, and passing on the
+  command's options.
+- Drawing the SVG. The tests read generated charts back. They check the order, the years and stone
+  counts, that each bar, percentage and spindle stands under its own style, each bracket's rows and
+  figure, the captions, and that no end is called older without a direction.
+- Which percentages are rounded up, and the order of the columns.
 - How good the order is. It's compared with trying every order for up to six sections, and with the
   true order of made-up cemeteries of 60 and 120.
-- That the resampling is fair and repeatable, and that its orders are the ones that the brackets use.
-- That `--out` never overwrites the counts, and never leaves half a chart.
+- That the resampling is fair. Redraws, and one pair's swaps, are compared with their exact odds.
+- That ties are broken evenly, on a few small cemeteries. An equally good order that the search
+  seldom reaches can still be picked less often than the others.
+- That the same counts, options and seed give the same chart, on one core or several.
+- That `--out` never leaves half a chart.
 
-Indexes and arithmetic that the compiler can't prove safe are checked at run time.
+Indexes and arithmetic that the compiler can't prove safe are checked at run time, and it isn't
+proved that the search ends.
