@@ -1,5 +1,7 @@
 // These tests run the real main on a simulated machine.
-import server/scenarios { CommandResult, check_all_or_nothing, read_file, run_command, write_file }
+import server/scenarios {
+  CommandResult, check_all_or_nothing, read_file, read_file_bytes, run_command, write_file,
+}
 
 const counts = "section,year,Skull,Cherub,Urn\nA,,5,90,5\nB,1820,0,10,90\nC,1720,90,10,0\n"
 
@@ -73,6 +75,21 @@ test "--out spares counts that were changed on their way in, and another survey'
     expect run_command(each("- -o all.csv", "counts.csv -o all.csv"), input: counts)
       == CommandResult { exit_code: 2, stderr: "seriate: --out would overwrite the counts\n" }
     expect read_file("all.csv") == all
+  })
+}
+
+test "--out spares counts that had to be converted on their way in" with scenarios {
+  with_tool(() => {
+    // As in `tail -n +2 kept.csv | seriate - -o kept.csv`, or the same with sed or iconv.
+    kept = each(
+      concat(["Old Hill, as counted in May\n", counts]),
+      concat([counts.replace("section", "plot")]),
+      concat([[0xff, 0xfe], counts.bytes.flat_map(byte => [byte, 0])]),
+    )
+
+    write_file("kept.csv", kept)
+    exit_code = run_command("- -o kept.csv", input: counts).exit_code
+    expect read_file_bytes("kept.csv") == kept and exit_code == 2
   })
 }
 
