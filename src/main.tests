@@ -93,6 +93,17 @@ test "--out spares counts that had to be converted on their way in" with scenari
   })
 }
 
+type Contents = List<u8> where it.size > 0
+
+// Counts can be kept in any format, so a chart is the only thing that's known not to hold any.
+test "--out leaves alone whatever isn't a chart" (kept: Contents) with scenarios {
+  with_tool(() => {
+    write_file("kept", kept)
+    exit_code = run_command("counts.csv -o kept --resamples 1").exit_code
+    expect read_file_bytes("kept") == kept and exit_code == 2
+  })
+}
+
 test "--out replaces an earlier chart" with scenarios {
   with_tool(() => {
     expect run_command("counts.csv -o chart.svg --title a,section,year,b") == CommandResult {}
