@@ -39,5 +39,5 @@
   the counts can't tell apart are bracketed.
 - Brackets may overlap, and one that lies inside another is left out. Their figures are rounded up.
 - A section with fewer than 20 stones is starred, since resampling can understate its doubt.
-- `--out` is refused if that file begins with a header that has `section` and `year`, even if those
-  aren't the counts that were read. So is a file that can't be read to find out.
+- `--out` only replaces a file that's empty or begins as seriate's charts do. Any other may hold
+  counts, so it's refused, and so is one that can't be read to find out.

@@ -28,8 +28,8 @@ count is 0.
 | `--resamples N` | 200 | how many times to redraw the stones and order them again, up to a million |
 | `--tolerance N` | 5 | bracket sections that trade places in over this percent of the resamples |
 
-It exits with 1 for a mistake in the counts, 2 for a bad option, a file that can't be read or an
-`--out` that holds counts, and 3 if the chart can't be written.
+It exits with 1 for a mistake in the counts, and 3 if the chart can't be written. It exits with 2 for
+a bad option, counts that can't be read, or an `--out` that holds anything but an earlier chart.
 
 On four cores, 100 sections of 10 styles take about 2 seconds, and 300 take about 25. A thousand take
 many minutes. Fewer resamples are quicker.
@@ -64,8 +64,8 @@ before it's drawn. For every such chart:
   Judging that is only tested.
 
 It's also proved that saving the chart is the program's only write to a file, and that it only
-happens after `--out` was checked for counts and none were found. Recognizing counts is only tested,
-and the check is made once, before the search.
+happens after `--out` was checked and found safe to replace. Telling an earlier chart from other
+files is only tested, and the check is made once, before the search.
 
 Only tested:
 - Reading the CSV file, with generated files in any order of rows and columns, and passing on the

@@ -19,13 +19,13 @@ data Options {
 
 Options is cli.Cli { file as "FILE", out as "-o --out" }
 
-type Failure = unreadable(io.Error) | mistake(survey.Mistake) | out_is_counts | unwritten(io.Error)
+type Failure = unreadable(io.Error) | mistake(survey.Mistake) | out_is_taken | unwritten(io.Error)
 
-// Saving the chart is the only write, and it's never to a file that was found to hold counts.
+// Saving the chart is the only write, and it's only made where `may_replace` allowed it.
 claim never uses files except [files.read, io.save_or_print]
 
 claim before io.save_or_print(out, _) {
-  if out is some(path) { last holds_counts(path) returned false }
+  if out is some(path) { last may_replace(path) returned true }
 }
 
 fn main() -> u8 {
@@ -34,7 +34,7 @@ fn main() -> u8 {
     return match failure {
       :mistake(mistake) => io.report(1, "seriate: {system.unquoted_line(mistake.message)}")
       :unreadable(e) => io.report(2, "seriate: {e}")
-      :out_is_counts => io.report(2, "seriate: --out would overwrite the counts")
+      :out_is_taken => io.report(2, "seriate: --out would overwrite a file that isn't a chart")
       :unwritten(e) => io.report(3, "seriate: the chart wasn't written: {e}")
     }
   }
@@ -48,8 +48,8 @@ fn run(options: Options) {
 
   out = options.out?.path()
   if out is some(path) {
-    is_counts = holds_counts(path) catch e { fail Failure.unwritten(e) }
-    if is_counts { fail Failure.out_is_counts }
+    is_free = may_replace(path) catch e { fail Failure.unwritten(e) }
+    if not is_free { fail Failure.out_is_taken }
   }
 
   Options { seed, resamples, tolerance, .. } = options
@@ -58,9 +58,11 @@ fn run(options: Options) {
   io.save_or_print(out, add => add(drawing)) catch e { fail Failure.unwritten(e) }
 }
 
-// This goes by contents and not by name, since the counts may have come through standard input, and
-// been sorted or filtered on the way.
-fn holds_counts(path: Path) -> Bool {
-  stat = io.stat(path) else return false
-  stat.kind is :file and stat.size > 0 and survey.has_header(io.read(path))
+// The counts may have come through standard input, converted on the way from a file of any format.
+// So the only contents that are safe to replace are an earlier chart's.
+fn may_replace(path: Path) -> Bool {
+  stat = io.stat(path) else return true
+  if stat.kind is not :file or stat.size == 0 { return true }
+  start = io.open(path).read_exact(0, picture.opening.size) else return false
+  start == picture.opening.bytes
 }

@@ -5,6 +5,11 @@ import server/scenarios {
 
 const counts = "section,year,Skull,Cherub,Urn\nA,,5,90,5\nB,1820,0,10,90\nC,1720,90,10,0\n"
 
+const refused = CommandResult {
+  exit_code: 2,
+  stderr: "seriate: --out would overwrite a file that isn't a chart\n",
+}
+
 fn with_tool(scene: fn()) {
   scenarios.run(main, autostart: false, files: [("counts.csv", counts)], scene)
 }
@@ -52,7 +57,7 @@ test "the chart is drawn with the options that were given" with scenarios {
 
 test "--out saves what would be printed" with scenarios {
   with_tool(() => {
-    write_file("chart.svg", "an earlier chart")
+    write_file("chart.svg", each("", run_command("counts.csv --title Earlier").stdout))
     expect run_command("counts.csv -o chart.svg") == CommandResult {}
     expect read_file("chart.svg") == run_command("counts.csv").stdout
     expect run_command("counts.csv -o missing/chart.svg").exit_code == 3
@@ -62,7 +67,7 @@ test "--out saves what would be printed" with scenarios {
 test "--out never overwrites the counts" with scenarios {
   with_tool(() => {
     expect run_command(each("counts.csv -o ./counts.csv", "- -o counts.csv"), input: counts)
-      == CommandResult { exit_code: 2, stderr: "seriate: --out would overwrite the counts\n" }
+      == refused
     expect read_file("counts.csv") == counts
   })
 }
@@ -72,8 +77,7 @@ test "--out spares counts that were changed on their way in, and another survey'
     // As in `grep -v Empty all.csv | seriate - -o all.csv`.
     all = counts + "Empty,,0,0,0\n"
     write_file("all.csv", all)
-    expect run_command(each("- -o all.csv", "counts.csv -o all.csv"), input: counts)
-      == CommandResult { exit_code: 2, stderr: "seriate: --out would overwrite the counts\n" }
+    expect run_command(each("- -o all.csv", "counts.csv -o all.csv"), input: counts) == refused
     expect read_file("all.csv") == all
   })
 }
@@ -85,11 +89,13 @@ test "--out spares counts that had to be converted on their way in" with scenari
       concat(["Old Hill, as counted in May\n", counts]),
       concat([counts.replace("section", "plot")]),
       concat([[0xff, 0xfe], counts.bytes.flat_map(byte => [byte, 0])]),
+      concat(["\u{feff};;\r\nUrn; Year ;SECTION\r\n4;1801;\"Old yard"]),
+      concat(["section,year,St", [0xe8], "le\nA,,1"]),
     )
 
     write_file("kept.csv", kept)
-    exit_code = run_command("- -o kept.csv", input: counts).exit_code
-    expect read_file_bytes("kept.csv") == kept and exit_code == 2
+    expect run_command("- -o kept.csv", input: counts) == refused
+    expect read_file_bytes("kept.csv") == kept
   })
 }
 
@@ -99,8 +105,8 @@ type Contents = List<u8> where it.size > 0
 test "--out leaves alone whatever isn't a chart" (kept: Contents) with scenarios {
   with_tool(() => {
     write_file("kept", kept)
-    exit_code = run_command("counts.csv -o kept --resamples 1").exit_code
-    expect read_file_bytes("kept") == kept and exit_code == 2
+    expect run_command("counts.csv -o kept --resamples 1") == refused
+    expect read_file_bytes("kept") == kept
   })
 }
 
@@ -114,7 +120,7 @@ test "--out replaces an earlier chart" with scenarios {
 
 test "whatever fails, the saved chart is the old one or the new one" with scenarios {
   with_tool(() => {
-    write_file("chart.svg", "an earlier chart")
+    write_file("chart.svg", run_command("counts.csv --title Earlier").stdout)
     check_all_or_nothing("counts.csv -o chart.svg --resamples 1")
   })
 }

@@ -6,6 +6,9 @@ import ./doubt { Bracket }
 import ./spindles { Share }
 import ./svg { number, point, text_width }
 
+// Every drawing begins with this, which is how a saved one is known.
+pub const opening = "<svg xmlns='http://www.w3.org/2000/svg' width='"
+
 const stylesheet: Html = embed "style.html"
 const brackets_heading = "Unsettled"
 

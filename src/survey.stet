@@ -55,18 +55,6 @@ pub fn parse(bytes: [u8]) -> Survey {
   Survey { styles: columns.styles.map(column => header[column]), sections }
 }
 
-// True if the file begins with a survey's header, whatever mistakes it may have further on.
-pub fn has_header(bytes: [u8]) -> Bool {
-  text = bytes.utf8_lossy()
-  var reader = csv.reader(text, csv.guess_separator(text))
-  while reader.next() catch _ { return false } {
-    keys = reader.row.map(cell => unicode.name_key(tidy(cell)))
-    if keys.any(key => not key.is_empty()) { return keys.has("section") and keys.has("year") }
-  }
-
-  false
-}
-
 fn tidy(cell: Str) -> Text { unicode.words(cell).join(" ") }
 
 fn Mistake.on_line(self, line: Int) -> Mistake { Mistake { message: "line {line}: {@message}" } }

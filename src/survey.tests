@@ -58,13 +58,7 @@ test "a damaged file is read or refused, without a panic" (position: u8, new_byt
   var file = copy "section,year,\"Urn, plain\",Cherub\nA,1790,1,\nB,,2,3\n".bytes
   at = Int(position) % file.size
   if new_byte is some(byte) { file[at] = byte } else { file.truncate(at) }
-  if refusal(file) == "" { expect has_header(file) }
-}
-
-test "counts are known by their header, even if they'd be refused" {
-  expect has_header("\u{feff};;\r\nUrn; Year ;SECTION\r\n4;1801;\"Old yard")
-  expect has_header(concat(["section,year,St", [0xe8], "le\nA,,1"]))
-  expect not has_header(each("", "\"", "section,Urn\nA,1", "year,Urn\n1790,1", "<svg>\n</svg>"))
+  _ = refusal(file)
 }
 
 table Oddity | words: Str {
