@@ -24,6 +24,18 @@ test "a spreadsheet's habits are accepted" {
   }
 }
 
+test "commas in the names, or a blank line at the top, don't hide the separator" {
+  file = each(
+    "section;year;Urn, willow, drape;Skull, bones, wings\nRow 1, east;1700;1;2\n",
+    " \nsection|year|Urn, willow, drape|Skull, bones, wings\nRow 1, east|1700|1|2\n",
+  )
+
+  expect parse(file) == Survey {
+    styles: ["Urn, willow, drape", "Skull, bones, wings"],
+    sections: [Section { name: "Row 1, east", year: 1700, counts: [1, 2] }],
+  }
+}
+
 test "a bad header is refused" {
   expect refusal("") == "the file is empty"
   expect refusal([0xff]) == "the file isn't UTF-8 text"
