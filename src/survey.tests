@@ -119,3 +119,28 @@ test "every section is read with its own year and counts, however the file is ar
   lines = ([header] + rows).map(cells => columns.map(column => cells[column]).join(mark.separator))
   expect parse(lines.join("\n")) == Survey { styles: styles.map(style => header[style]), sections }
 }
+
+type Marks = List<Mark> where it.size <= 8
+
+// As a spreadsheet does, this only quotes a name that holds the file's own separator.
+test "any separator is found, whichever others are in the names" (
+  mark: Mark,
+  in_style: Marks,
+  in_section: Marks,
+  has_blank_line: Bool,
+) {
+  [style, name] = [in_style, in_section].map(marks => {
+    "a" + marks.map(inner => "{inner.separator}b").join("")
+  }) else panic("there are two names")
+
+  lines = [["section", "year", style], [name, "1700", "1"]].map(cells => {
+    cells
+      .map(cell => if cell.contains(mark.separator) { quoted(cell) } else { cell })
+      .join(mark.separator)
+  })
+
+  expect parse((if has_blank_line { " \n" } else { "" }) + lines.join("\n")) == Survey {
+    styles: [style.replace("\t", " ")],
+    sections: [Section { name: name.replace("\t", " "), year: 1700, counts: [1] }],
+  }
+}
