@@ -25,6 +25,8 @@
 ## Other rules
 - The order of the file's rows makes no difference to the chart.
 - Cells may be separated by commas, semicolons, tabs or bars. Blank rows and extra spaces are ignored.
+- Quotes follow CSV's rules: a cell that has any is quoted whole, with no spaces outside the quotes.
+  Lines end in LF or CR LF. Anything else is refused with its line.
 - Two sections, or two columns, can't have the same name, even in a different case.
 - A year is from 1 to 9999. A section has at most a billion stones, which keeps the arithmetic exact.
 - Percentages are rounded down, and the points left over go to the largest remainders. Of two that

@@ -5,6 +5,8 @@ import unicode
 // This is far beyond any cemetery, and keeps the arithmetic on shares exact.
 pub const max_stones = 1_000_000_000
 
+const separators: List<csv.Separator> = [',', ';', '\t', '|']
+
 pub type Count = Int where 0 <= it <= max_stones
 pub type Year = Int where 1 <= it <= 9999
 
@@ -61,13 +63,34 @@ fn Mistake.on_line(self, line: Int) -> Mistake { Mistake { message: "line {line}
 
 // Returns each row that isn't blank, with its line number.
 fn read_rows(text: Str) -> List<(Int, List<Text>)> {
-  var reader = csv.reader(text, csv.guess_separator(text)), rows = List<(Int, List<Text>)>()
+  var reader = csv.reader(text, separator_of(text)), rows = List<(Int, List<Text>)>()
   while reader.next() {
     cells = reader.row.map(cell => tidy(cell))
     if cells.any(cell => not cell.is_empty()) { rows.push((reader.line, cells)) }
   }
 
   rows
+}
+
+// Any of these may be in the names too, so counting cells can mislead. If none of them gives a
+// header, the file will be refused, and the guess only serves to say why.
+fn separator_of(text: Str) -> csv.Separator {
+  for separator in separators {
+    if has_header(text, separator) { return separator }
+  }
+
+  csv.guess_separator(text)
+}
+
+// True if the first row that isn't blank has cells named section and year.
+fn has_header(text: Str, separator: csv.Separator) -> Bool {
+  var reader = csv.reader(text, separator)
+  while reader.next() catch _ { return false } {
+    keys = reader.row.map(cell => unicode.name_key(tidy(cell)))
+    if keys.any(key => not key.is_empty()) { return keys.has("section") and keys.has("year") }
+  }
+
+  false
 }
 
 fn find_columns(header: [Text]) -> Columns {
