@@ -90,3 +90,26 @@ test "no resample repeats another, even one of the next seed's" {
   trials = resampled(rows, 1, 20) + resampled(rows, 2, 20)
   expect Set.of(trials.map(trial => trial.places)).size == 40
 }
+
+// Each style gives way to the next over that many sections, so no section has more than two. Only
+// this order and its reverse are without dips, and 1,200 stones a section leave no doubt of it.
+fn relay(lengths: [Int], dated: [Int]) -> List<Section> {
+  var sections = List<Section>()
+  for style, length in lengths + [1] {
+    for step in 0..length {
+      var counts = List<survey.Count>.filled(lengths.size + 1, 0)
+      counts[style] = 1200 - 1200 * step / length
+      if step > 0 { counts[style + 1] = 1200 - counts[style] }
+
+      row = sections.size
+      year: survey.Year? = if dated.has(row) { 1700 + row } else { none }
+      sections.push(Section { name: "{row}", year, counts })
+    }
+  }
+
+  sections
+}
+
+test "a long run of styles that leaves no doubt gets no bracket" {
+  expect spans(run_trials(relay(List.filled(11, 4), [3, 17]), 100, 1)) == []
+}

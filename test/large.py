@@ -63,3 +63,14 @@ for label in having("percent"):
 assert list(totals.values()) == [100] * SECTIONS
 assert "1,000,000,000" in [label.text for label in having("stones")]
 assert having("bracket"), "neighbors this close can't all be settled"
+
+
+# Each of 30 styles gives way to the next in turn, so only one order is without dips.
+relay = ["section,year," + ",".join(f"Style {style}" for style in range(30))]
+for place in range(100):
+    counts = [round(1000 * max(1 - abs(place * 29 / 99 - style), 0)) for style in range(30)]
+    year = 1700 + place if place in (5, 40) else ""
+    relay.append(f"{place},{year}," + ",".join(map(str, counts)))
+printed = run(relay, "--resamples", "8")
+assert [int(label.text) for label in having("section")] == list(range(100)), "the order is folded"
+assert not having("bracket"), "these counts leave no doubt"
