@@ -113,3 +113,16 @@ fn relay(lengths: [Int], dated: [Int]) -> List<Section> {
 test "a long run of styles that leaves no doubt gets no bracket" {
   expect spans(run_trials(relay(List.filled(11, 4), [3, 17]), 100, 1)) == []
 }
+
+type Length = Int where 2 <= it <= 4
+type Lengths = List<Length> where 1 <= it.size <= 14
+
+test "where the counts leave no doubt, a resample changes nothing" (
+  lengths: Lengths,
+  dates: [u8; 3],
+  seed: u8,
+) {
+  // The rows past the end have no section, so there may be from none to three dates.
+  rows = relay(lengths.map(length => Int(length)), dates.map(date => Int(date) % 64))
+  expect run_trials(rows, 1, seed) == [Trial { places: List.filled_by(rows.size, row => row) }]
+}
