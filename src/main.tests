@@ -99,6 +99,19 @@ test "--out spares counts that had to be converted on their way in" with scenari
   })
 }
 
+test "--out spares a file that only begins as a chart does" with scenarios {
+  with_tool(() => {
+    start = "<svg xmlns='http://www.w3.org/2000/svg' width='"
+    kept = each(
+      start,
+      start + "9'><text>{counts}</text></svg>\n",
+      run_command("counts.csv").stdout + counts,
+    )
+    write_file("kept", kept)
+    expect run_command("counts.csv -o kept") == refused and read_file("kept") == kept
+  })
+}
+
 type Contents = List<u8> where it.size > 0
 
 // Counts can be kept in any format, so a chart is the only thing that's known not to hold any.
