@@ -41,5 +41,5 @@
   the counts can't tell apart are bracketed.
 - Brackets may overlap, and one that lies inside another is left out. Their figures are rounded up.
 - A section with fewer than 20 stones is starred, since resampling can understate its doubt.
-- `--out` only replaces a file that's empty or begins as seriate's charts do. Any other may hold
+- `--out` only replaces a file that's empty or looks like one of seriate's charts. Any other may hold
   counts, so it's refused, and so is one that can't be read to find out.

@@ -62,7 +62,5 @@ fn run(options: Options) {
 // So the only contents that are safe to replace are an earlier chart's.
 fn may_replace(path: Path) -> Bool {
   stat = io.stat(path) else return true
-  if stat.kind is not :file or stat.size == 0 { return true }
-  start = io.open(path).read_exact(0, picture.opening.size) else return false
-  start == picture.opening.bytes
+  stat.kind is not :file or stat.size == 0 or picture.is_drawing(io.read(path))
 }

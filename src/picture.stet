@@ -6,9 +6,6 @@ import ./doubt { Bracket }
 import ./spindles { Share }
 import ./svg { number, point, text_width }
 
-// Every drawing begins with this, which is how a saved one is known.
-pub const opening = "<svg xmlns='http://www.w3.org/2000/svg' width='"
-
 const stylesheet: Html = embed "style.html"
 const brackets_heading = "Unsettled"
 
@@ -75,6 +72,13 @@ pub fn draw(chart: Chart, title: Str) -> Text {
 
     """
   page.xml()
+}
+
+// True if a file looks like one of `draw`'s, with nothing added before or after it.
+pub fn is_drawing(file: [u8]) -> Bool {
+  file.starts_with("<svg ")
+    and file.contains("<rect class='paper' ")
+    and file.trim_end().ends_with("</svg>")
 }
 
 fn lay_out(chart: Chart, title: Str) -> Layout {
