@@ -31,8 +31,8 @@ count is 0.
 It exits with 1 for a mistake in the counts, and 3 if the chart can't be written. It exits with 2 for
 a bad option, counts that can't be read, or an `--out` that holds anything but an earlier chart.
 
-On four cores, 100 sections of 10 styles take about 2 seconds, and 300 take about 25. A thousand take
-many minutes. Fewer resamples are quicker.
+On four cores, 100 sections of 10 styles take a few seconds, and 300 take about a minute. A thousand
+take many minutes. Fewer resamples are quicker.
 
 ## Reading the chart
 - **Bars** are each style's share of a section's stones. The pale spindle behind them is the
@@ -43,7 +43,8 @@ many minutes. Fewer resamples are quicker.
 - **Brackets** come from redrawing each section's stones at random, with replacement, and ordering
   the sections again. Two sections that share no bracket kept their order in at least 95% of the
   resamples, by default. A bracket's figure is how often its two end sections traded places, and
-  the sections between them may have done so more often or less.
+  the sections between them may have done so more often or less. Each resample gets a shorter
+  search than the chart, and one that misses its best order can widen a bracket.
 
 ## What's proved and what's tested
 The proofs begin with the sections as they were read, and end with the chart as it's worked out,
@@ -75,7 +76,8 @@ Only tested:
   figure, the captions, and that no end is called older without a direction.
 - Which percentages are rounded up, and the order of the columns.
 - How good the order is. It's compared with trying every order for up to six sections, and with the
-  true order of made-up cemeteries of 60 and 120.
+  true order of made-up cemeteries of up to 120. Long runs of styles that leave no doubt are tested
+  to get no bracket.
 - That the resampling is fair. Redraws, and one pair's swaps, are compared with their exact odds.
 - That ties are broken evenly, on a few small cemeteries. An equally good order that the search
   seldom reaches can still be picked less often than the others.

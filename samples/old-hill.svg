@@ -203,7 +203,7 @@ text { font: 13px Helvetica, Arial, sans-serif; fill: #2e2b27; }
 <path class='bracket' d='M1257.74,261 H1267.74 V277 M1257.74,311 H1267.74 V295'/>
 <text class='swaps' x='1267.74' y='290'>30%</text>
 <path class='bracket' d='M1221.74,357 H1231.74 V373 M1221.74,407 H1231.74 V391'/>
-<text class='swaps' x='1231.74' y='386'>42%</text>
+<text class='swaps' x='1231.74' y='386'>43%</text>
 <path class='bracket' d='M1221.74,453 H1231.74 V469 M1221.74,503 H1231.74 V487'/>
 <text class='swaps' x='1231.74' y='482'>10%</text>
 <text class='note' x='32' y='610'>The known dates put the older sections at the top. Rows show order, and not equal steps of time.</text>

@@ -7,7 +7,7 @@ import ./search { is_order }
 import ./spindles { Share, Shares, is_outline, is_share }
 import ./survey { Section, Survey }
 
-const starts = 100
+const starts = 140
 
 // All of the resampled orders are held in memory.
 pub type Resamples = Int where 1 <= it <= 1_000_000

@@ -7,8 +7,9 @@ import ./search { is_order }
 import ./spindles { Shares }
 import ./survey { Section }
 
-// Each resample gets a shorter search than the chart does. A rare miss only adds doubt.
-const starts = 12
+// Each resample gets a shorter search than the chart does. A miss counts as a change of order,
+// so misses have to be much rarer than the tolerance.
+const starts = 16
 
 pub type Percent = Int where 0 <= it <= 100
 

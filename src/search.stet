@@ -1,7 +1,7 @@
 // Searches for the order with the least dips, among those that keep the known dates.
 import random { Rng }
 import ./dates { is_later, keeps_dates, sort_dated }
-import ./spindles { Shares }
+import ./spindles { Shares, places_in }
 import ./survey { Year }
 
 // On made-up cemeteries, more passes than this found no better orders.
@@ -27,8 +27,12 @@ pub fn best_order(shares: Shares, years: [Year?], starts: Int, edit rng: Rng) ->
 
     var order = random_order(years.size, edit rng)
 
-    // Rough orders are much alike, so a third of the starts stay random to reach what they miss.
-    if start % 3 != 2 { rough_out(edit order, shares) }
+    // Each kind of start reaches orders that the others miss.
+    match start % 4 {
+      0 | 1 => rough_out(edit order, shares)
+      2 => unfold(edit order, shares, unfolding_passes(shares, years.size, start / 4))
+      else => {}
+    }
 
     // A start is as likely to run against the dates as with them, so try it both ways up.
     for _ in 0..2 {
@@ -72,6 +76,34 @@ fn rough_out(edit order: List<Size>, shares: Shares) {
     centers = shares.style_centers(order)
     order.sort_by(section => shares.section_center(section, centers))
   }
+}
+
+// Roughing out can leave a long run of styles folded back on itself, and no move of one section
+// mends that. This takes the same averages without sorting between passes (reciprocal averaging),
+// so that the folds fade.
+fn unfold(edit order: List<Size>, shares: Shares, passes: Int) {
+  claim is_permutation(order, old order)
+
+  var places = places_in(order)
+  for _ in 0..passes {
+    centers = shares.centers_among(places)
+    places = List.filled_by(order.size, section => shares.section_center(section, centers))
+
+    // Averaging draws the places together, so spread them out again.
+    (some(low), some(high)) = (places.min(), places.max()) else panic("there's a section")
+    if low == high { break }
+    for edit place in places { place = (place - low) / (high - low) }
+  }
+
+  order.sort_by(section => places[section])
+}
+
+// The passes that a run of styles needs grow with the square of its length. But that many would
+// blur each of several shorter, unconnected runs into a point, so the attempts take turns at a
+// half, a quarter and an eighth as many.
+fn unfolding_passes(shares: Shares, sections: Size, attempt: Size) -> Int {
+  longest_run = min(shares.by_style.size, sections)
+  (3 * longest_run * longest_run) >> (attempt % 4)
 }
 
 // Puts the dated sections in order, and then moves one section at a time until no move helps.

@@ -41,7 +41,7 @@ fn expect_even_ties(shares: Shares, years: [Year?], count: Size) {
   expect best.size == count
 
   var seen = Map<List<Size>, Int>(), rng = random.new(1)
-  for _ in 0..1000 * count { seen.increment(best_order(shares, years, 12, edit rng)) }
+  for _ in 0..1000 * count { seen.increment(best_order(shares, years, 16, edit rng)) }
 
   // Chance alone moves each of these by about 30.
   for order in best { expect 900 < (seen.get(order) else 0) < 1100 }

@@ -142,16 +142,26 @@ fn Sweep.pass(edit self, other: Share) -> Int {
 
 // Returns the row that each style is centered on, as an average that's weighted by its bars. A
 // style with no bars gets the place after the last row.
-pub fn Shares.style_centers(self, order: [Size]) -> List<F64> {
+pub fn Shares.style_centers(self, order: [Size]) -> List<F64> { @centers_among(places_in(order)) }
+
+// The same, for sections that may lie between rows. `places` has each one's by its number.
+pub fn Shares.centers_among(self, places: [F64]) -> List<F64> {
   @by_style.map(shares => {
-    var moment = 0, area = 0
-    for row, section in order {
-      moment += row * shares[section]
-      area += shares[section]
+    var moment = 0.0, area = 0
+    for section, share in shares {
+      moment += places[section] * F64(share)
+      area += share
     }
 
-    if area == 0 { F64(order.size) } else { F64(moment) / F64(area) }
+    if area == 0 { F64(places.size) } else { moment / F64(area) }
   })
+}
+
+// Returns each section's row, by its number.
+pub fn places_in(order: [Size]) -> List<F64> {
+  var places = List.filled(order.size, 0.0)
+  for row, section in order { places[section] = F64(row) }
+  places
 }
 
 // Returns the row that a section's styles are centered on, on average.
