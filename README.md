@@ -13,7 +13,7 @@ Build it with `stet release -o out/seriate`, and then:
 
 The input is a UTF-8 CSV file, or `-` for standard input. It has a column named `section`, one named
 `year`, and every other column counts the stones of one style. Leave an unknown year blank. A blank
-count is 0.
+count is 0. Remove any row or column of totals, which would be taken for a section or a style.
 
     section,year,Death's head,Cherub,Urn and willow
     Founders' Knoll,1722,71,3,
@@ -55,14 +55,14 @@ before it's drawn. For every such chart:
 - Each style has one column, with its own name. Its bars are that style's shares of the rows, to a
   millionth, and its spindle is the narrowest that holds them and only rises and then fades.
 - The chart has a direction exactly when two of its rows have different known years.
-- Its resamples are run on its own rows, with the seed and the number that were passed in. Each puts
-  every section in a row of its own, and keeps the dates.
+- It has as many resamples as were asked for. Each puts every section in a row of its own, and keeps
+  the dates. That they come from redrawn stones, by the seed and a good search, is only tested.
 - Any two rows that trade places in more of those resamples than the tolerance share a bracket. Each
   bracket's two ends do trade places that often, and never have two different known years.
 - A redrawn section has as many stones as the real one, and no style that the real one lacks.
 - The sentence about direction says that it's unknown if the chart has none. It says "only weakly"
   exactly when the chart has one, and more resamples than the tolerance were judged upside down.
-  Judging that is only tested.
+  Judging that is only tested, as is turning such a resample over when there's no direction.
 
 It's also proved that saving the chart is the program's only write to a file, and that it only
 happens after `--out` was checked and found safe to replace. Telling an earlier chart from other
