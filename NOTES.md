@@ -10,6 +10,11 @@
   with the line to remove. The section is never left out silently.
 - **Must sections with the same year be neighbors?** The spec only asks for date order, so their
   styles place them, and undated sections may come between.
+- **Should a row or a column named Total be refused?** Now it's drawn as a section or a style, and a
+  column of totals halves every percentage and doubles every stone count. Refusing it would mean
+  guessing from names or sums, which could turn away real counts.
+- **Should a year like 95 be refused?** Now it's the year 95, so a slip for 1895 puts that section
+  above the other dated ones, and can turn the chart over. A later first year would catch that.
 
 ## Rules that must always hold
 1. Sections with known dates stay in date order, whatever their styles suggest.
@@ -34,6 +39,7 @@
 - A style that's present always has a visible bar, even if it prints as 0%. One that's absent has no
   bar and no figure.
 - Styles are drawn from left to right in the order that they flourish, and one with no stones is last.
+  One with under a millionth of every section comes just before those, wherever it occurs.
 - Without a direction, the end section whose name sorts first is at the top, and a resample that
   comes out upside down is turned over before it's compared.
 - With a direction, the chart warns if more resamples than the tolerance come out upside down.
