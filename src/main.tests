@@ -32,6 +32,53 @@ test "a mistake in the counts exits with 1, and a file that can't be read with 2
   })
 }
 
+// However the counts come in and the chart would go out, there's the message and nothing else.
+fn expect_mistake(file: Str, message: Str) {
+  write_file("c.csv", file)
+  for command in ["c.csv", "-", "c.csv -o chart.svg"] {
+    expect run_command(command, input: file)
+      == CommandResult { exit_code: 1, stderr: "seriate: {message}\n" }
+  }
+
+  expect read_file("chart.svg") is none
+}
+
+test "a column of totals is refused" with scenarios {
+  with_tool(() => {
+    advice = "looks like totals, so remove that column, or rename it if it's a real style"
+    rows = "Knoll,1722,36,4,0,40\nElm Row,,10,25,5,40\nEast Wall,1805,0,10,30,40\n"
+    expect_mistake("section,year,Skull,Cherub,Urn,Total\n{rows}", "line 1: \"Total\" {advice}")
+    expect_mistake(
+      "\nsum;section;year;Skull;Cherub\n7;Knoll;1722;36;4\n",
+      "line 2: \"sum\" {advice}",
+    )
+  })
+}
+
+test "a row of totals is refused" with scenarios {
+  with_tool(() => {
+    advice = "looks like totals, so remove that row, or rename it if it's a real section"
+    start = "section,year,Skull,Cherub,Urn\nKnoll,1722,36,4,0\n"
+    expect_mistake(
+      start + "Elm Row,,10,25,5\nEast Wall,1805,0,10,30\n GRAND  total ,,46,39,35\n",
+      "line 5: \"GRAND total\" {advice}",
+    )
+    expect_mistake(
+      start + "Subtotal,1750,1,2,3\nEast Wall,1805,0,10,30\n",
+      "line 3: \"Subtotal\" {advice}",
+    )
+  })
+}
+
+test "longer names are charted, and so are the first and last years" with scenarios {
+  with_tool(() => {
+    rows = "Total Abstinence Plot,1000,3,1,4\nSumner Lot,9999,1,5,6\nEast Wall,,4,6,10\n"
+    write_file("c.csv", "section,year,Skull,Summit cross,Totally plain\n{rows}")
+    expect run_command("c.csv -o chart.svg") == CommandResult {}
+    expect read_file("chart.svg") is some(saved) and saved.contains(">Total Abstinence Plot<")
+  })
+}
+
 test "the title can be chosen" with scenarios {
   with_tool(() => {
     expect run_command("counts.csv --title Hillside").stdout.contains(">Hillside</text>")
