@@ -28,6 +28,12 @@ claim before io.save_or_print(out, _) {
   if out is some(path) { last may_replace(path) returned true }
 }
 
+// Totals are never drawn as a section or a style.
+claim before picture.draw(drawn, _) {
+  (every row in drawn.rows { not survey.is_total(row.section.name) })
+    and every column in drawn.columns { not survey.is_total(column.name) }
+}
+
 fn main() -> u8 {
   options = cli.read<Options>("seriate") catch e { return cli.report(e) }
   run(options) catch failure {

@@ -6,6 +6,7 @@ import unicode
 pub const max_stones = 1_000_000_000
 
 const separators: List<csv.Separator> = [',', ';', '\t', '|']
+const names_of_totals: List<Text> = ["total", "totals", "subtotal", "grand total", "sum"]
 
 pub type Count = Int where 0 <= it <= max_stones
 pub type Year = Int where 1 <= it <= 9999
@@ -21,6 +22,9 @@ pub data Survey { styles: List<Text>, sections: List<Section> }
 pub fn Survey.lacks(self, style: Size) -> Bool {
   @sections.all(section => section.counts[style] == 0)
 }
+
+// Only the name tells, since real counts can happen to add up.
+pub fn is_total(name: Str) -> Bool { names_of_totals.has(unicode.name_key(tidy(name))) }
 
 // What's wrong with the file, in words for the person who has to mend it.
 pub data Mistake { message: Text }

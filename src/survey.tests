@@ -144,3 +144,73 @@ test "any separator is found, whichever others are in the names" (
     sections: [Section { name: name.replace("\t", " "), year: 1700, counts: [1] }],
   }
 }
+
+table Total   | words: Str {
+  total       | "Total"
+  totals      | "Totals"
+  subtotal    | "Subtotal"
+  grand_total | "Grand total"
+  sum         | "Sum"
+}
+
+table Gap  | spaces: Str {
+  single   | " "
+  double   | "  "
+  tab      | "\t"
+  no_break | "\u{a0}"
+}
+
+// Each bit of `capitals` gives one letter's case.
+data Spelling { total: Total, capitals: u16, gap: Gap, is_padded: Bool }
+
+fn Spelling.name(self) -> Text {
+  var name = ""
+  for at, letter in @total.words.bytes {
+    name.push_char(
+      Char(if (@capitals >> at) % 2 == 1 { letter.upper_ascii() } else { letter.lower_ascii() })
+    )
+  }
+
+  name
+}
+
+fn Spelling.cell(self) -> Text {
+  padding = if @is_padded { @gap.spaces } else { "" }
+  padding + @name().replace(" ", @gap.spaces) + padding
+}
+
+type Place = Int where 0 <= it <= 3
+
+test "a column of totals is refused with its line, wherever it is and however it's spelled" (
+  spelling: Spelling,
+  place: Place,
+  blank_lines: Place,
+) {
+  var header: List<Text> = ["section", "year", "Urn"], row: List<Text> = ["A", "1700", "4"]
+  header.insert(place, spelling.cell())
+  row.insert(place, "7")
+  expect refusal("\n".repeat(blank_lines) + header.join(",") + "\n" + row.join(","))
+    == "line {blank_lines + 1}: \"{spelling.name()}\" looks like totals, "
+      + "so remove that column, or rename it if it's a real style"
+}
+
+// A spreadsheet may have added up the years too, and mending such a figure would be no help.
+test "a row of totals is refused with its line, wherever it is and whatever its figures" (
+  spelling: Spelling,
+  place: Place,
+  year: Int?,
+  count: Int,
+) {
+  var rows: List<Text> = ["1700,A,4", "", ",B,3"]
+  rows.insert(place, "{year.map(number => "{number}") else ""},{spelling.cell()},{count}")
+  expect refusal("year,section,Urn\n" + rows.join("\n"))
+    == "line {place + 2}: \"{spelling.name()}\" looks like totals, "
+      + "so remove that row, or rename it if it's a real section"
+}
+
+test "a longer name is accepted, even if its figures are the totals" (spelling: Spelling) {
+  name = each("{spelling.name()} Plot", "Old {spelling.name()}", "{spelling.name()}ner")
+  survey = parse("section,year,Urn,Skull,{name}\nA,,1,2,3\nB,,4,5,9\n{name},,5,7,12")
+  expect survey.styles[2] == name
+  expect survey.sections.has(Section { name, year: none, counts: [5, 7, 12] })
+}
