@@ -10,9 +10,6 @@
   with the line to remove. The section is never left out silently.
 - **Must sections with the same year be neighbors?** The spec only asks for date order, so their
   styles place them, and undated sections may come between.
-- **Should a row or a column named Total be refused?** Now it's drawn as a section or a style, and a
-  column of totals halves every percentage and doubles every stone count. Refusing it would mean
-  guessing from names or sums, which could turn away real counts.
 - **Should a year like 95 be refused?** Now it's the year 95, so a slip for 1895 puts that section
   above the other dated ones, and can turn the chart over. A later first year would catch that.
 
@@ -26,12 +23,16 @@
    bracket is drawn without such a change.
 6. The same counts, options and seed always give the same chart.
 7. Saving a chart never destroys my counts.
+8. A row or a column named Total, Totals, Subtotal, Grand total or Sum never reaches a chart, and I'm
+   told its line.
 
 ## Other rules
 - The order of the file's rows makes no difference to the chart.
 - Cells may be separated by commas, semicolons, tabs or bars. Blank rows and extra spaces are ignored.
 - Quotes follow CSV's rules: a cell that has any is quoted whole, with no spaces outside the quotes.
   Lines end in LF or CR LF. Anything else is refused with its line.
+- Only the first mistake in a file is reported. Its message quotes a name or a cell in the case that
+  it was written in, without the extra spaces.
 - Two sections, or two columns, can't have the same name, even in a different case.
 - A year is from 1 to 9999. A section has at most a billion stones, which keeps the arithmetic exact.
 - Percentages are rounded down, and the points left over go to the largest remainders. Of two that

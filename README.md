@@ -13,12 +13,16 @@ Build it with `stet release -o out/seriate`, and then:
 
 The input is a UTF-8 CSV file, or `-` for standard input. It has a column named `section`, one named
 `year`, and every other column counts the stones of one style. Leave an unknown year blank. A blank
-count is 0. Remove any row or column of totals, which would be taken for a section or a style.
+count is 0.
 
     section,year,Death's head,Cherub,Urn and willow
     Founders' Knoll,1722,71,3,
     Elm Row,,17,61,9
     East Wall,1805,4,38,31
+
+A section or a style is refused if its whole name is Total, Totals, Subtotal, Grand total or Sum, in
+any case. Remove that row or column, or rename it if it's real. Totals under any other name aren't
+noticed, and are drawn as a section or a style.
 
 | Option | Default | Meaning |
 |-|-|-|
@@ -63,6 +67,10 @@ before it's drawn. For every such chart:
 - The sentence about direction says that it's unknown if the chart has none. It says "only weakly"
   exactly when the chart has one, and more resamples than the tolerance were judged upside down.
   Judging that is only tested, as is turning such a resample over when there's no direction.
+
+It's proved that no chart is drawn with a section or a style whose name is known as one for totals.
+That those are the five names, however they're spaced or capitalized, is only tested, as is the line
+that the refusal gives.
 
 It's also proved that saving the chart is the program's only write to a file, and that it only
 happens after `--out` was checked and found safe to replace. Telling an earlier chart from other

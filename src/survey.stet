@@ -35,6 +35,14 @@ type Columns { count: Size, section: Size, year: Size, styles: List<Size> }
 // Returns the sections in order of name. Staff often list them in the order that they expect, and
 // that mustn't sway the search.
 pub fn parse(bytes: [u8]) -> Survey {
+  claim if succeeds {
+    every section in result.sections { not is_total(section.name) }
+  }
+
+  claim if succeeds {
+    every style in result.styles { not is_total(style) }
+  }
+
   text = bytes.utf8() else fail Mistake { message: "the file isn't UTF-8 text" }
   rows = read_rows(text) catch e {
     fail Mistake { message: "{e.kind.message()}" }.on_line(e.line)
@@ -98,6 +106,10 @@ fn has_header(text: Str, separator: csv.Separator) -> Bool {
 }
 
 fn find_columns(header: [Text]) -> Columns {
+  claim if succeeds {
+    every column in result.styles { column < header.size and not is_total(header[column]) }
+  }
+
   keys = header.map(name => unicode.name_key(name))
   (some(section), some(year)) = (keys.find("section"), keys.find("year"))
     else fail Mistake { message: "the header needs columns named \"section\" and \"year\"" }
@@ -105,6 +117,7 @@ fn find_columns(header: [Text]) -> Columns {
   var styles = List<Size>()
   for column, key in keys {
     if key.is_empty() { fail Mistake { message: "column {column + 1} has no name" } }
+    refuse_total(header[column], "column", "style")
     if keys[..column].has(key) {
       fail Mistake { message: "two columns are named \"{header[column]}\"" }
     }
@@ -126,6 +139,7 @@ fn parse_section(cells: [Text], header: [Text], columns: Columns) -> Section {
 
   name = cells[columns.section]
   if name.is_empty() { fail Mistake { message: "the section has no name" } }
+  refuse_total(name, "row", "section")
 
   year = parse_year(cells[columns.year])
   counts = columns.styles.map(column => parse_count(cells[column], header[column]))
@@ -139,6 +153,13 @@ fn parse_section(cells: [Text], header: [Text], columns: Columns) -> Section {
   }
 
   Section { name, year, counts }
+}
+
+fn refuse_total(name: Str, part: Str, kind: Str) {
+  if not is_total(name) { return }
+  fail Mistake {
+    message: "\"{name}\" looks like totals, so remove that {part}, or rename it if it's a real {kind}",
+  }
 }
 
 fn parse_year(cell: Str) -> Year? {
