@@ -70,6 +70,20 @@ test "a row of totals is refused" with scenarios {
   })
 }
 
+test "a short year is refused" with scenarios {
+  with_tool(() => {
+    header = "section,year,Skull,Cherub,Urn\n"
+    expect_mistake(
+      header + "Knoll,1722,36,4,0\nElm Row,,10,25,5\nEast Wall,95,0,10,30\n",
+      `line 4: the year must be blank or from 1000 to 9999, not "95"`,
+    )
+    expect_mistake(
+      header + "Knoll,999,36,4,0\n",
+      `line 2: the year must be blank or from 1000 to 9999, not "999"`,
+    )
+  })
+}
+
 test "longer names are charted, and so are the first and last years" with scenarios {
   with_tool(() => {
     rows = "Total Abstinence Plot,1000,3,1,4\nSumner Lot,9999,1,5,6\nEast Wall,,4,6,10\n"
