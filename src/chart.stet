@@ -39,6 +39,10 @@ pub type Chart {
       }
     }
   }
+  // No year has lost its century.
+  claim every row in @rows {
+    if row.section.year is some(year) { year >= 1000 }
+  }
   claim every row in @rows { are_fair(row.percents, row.section.counts) }
   // An end is called older exactly when two rows have different known years.
   claim (@direction is :oldest_first) == any one in @rows {

@@ -66,6 +66,17 @@ test "a bad row is refused with its line" {
     == "line 4: \"Urn\" must be a whole number from 0 to a billion, not \"{count}\""
 }
 
+test "a year of four digits is read as written, and no shorter one is completed" {
+  for year in -10..=10_010 {
+    file = "section,year,Urn\nA,1722,1\nB,{year},1"
+    if year > 0 and "{year}".size == 4 {
+      expect parse(file).sections[1].year is some(found) and found == year
+    } else {
+      expect refusal(file) == "line 3: the year must be blank or from 1000 to 9999, not \"{year}\""
+    }
+  }
+}
+
 test "a damaged file is read or refused, without a panic" (position: u8, new_byte: u8?) {
   var file = copy "section,year,\"Urn, plain\",Cherub\nA,1790,1,\nB,,2,3\n".bytes
   at = Int(position) % file.size
