@@ -10,8 +10,6 @@
   with the line to remove. The section is never left out silently.
 - **Must sections with the same year be neighbors?** The spec only asks for date order, so their
   styles place them, and undated sections may come between.
-- **Should a year like 95 be refused?** Now it's the year 95, so a slip for 1895 puts that section
-  above the other dated ones, and can turn the chart over. A later first year would catch that.
 
 ## Rules that must always hold
 1. Sections with known dates stay in date order, whatever their styles suggest.
@@ -23,8 +21,8 @@
    bracket is drawn without such a change.
 6. The same counts, options and seed always give the same chart.
 7. Saving a chart never destroys my counts.
-8. A row or a column named Total, Totals, Subtotal, Grand total or Sum never reaches a chart, and I'm
-   told its line.
+8. A row or a column named Total, Totals, Subtotal, Grand total or Sum, or a year before 1000, never
+   reaches a chart, and I'm told its line.
 
 ## Other rules
 - The order of the file's rows makes no difference to the chart.
@@ -34,7 +32,8 @@
 - Only the first mistake in a file is reported. Its message quotes a name or a cell in the case that
   it was written in, without the extra spaces.
 - Two sections, or two columns, can't have the same name, even in a different case.
-- A year is from 1 to 9999. A section has at most a billion stones, which keeps the arithmetic exact.
+- A year's century is never guessed. A slip that's still from 1000 to 9999 isn't noticed.
+- A section has at most a billion stones, which keeps the arithmetic exact.
 - Percentages are rounded down, and the points left over go to the largest remainders. Of two that
   tie, the style that's earlier in the file gets the point.
 - A style that's present always has a visible bar, even if it prints as 0%. One that's absent has no

@@ -12,8 +12,8 @@ Build it with `stet release -o out/seriate`, and then:
     out/seriate samples/old-hill.csv --title "Old Hill Burying Ground" -o samples/old-hill.svg
 
 The input is a UTF-8 CSV file, or `-` for standard input. It has a column named `section`, one named
-`year`, and every other column counts the stones of one style. Leave an unknown year blank. A blank
-count is 0.
+`year`, and every other column counts the stones of one style. A year is from 1000 to 9999, or
+blank if it's unknown. A blank count is 0.
 
     section,year,Death's head,Cherub,Urn and willow
     Founders' Knoll,1722,71,3,
@@ -53,7 +53,7 @@ take many minutes. Fewer resamples are quicker.
 ## What's proved and what's tested
 The proofs begin with the sections as they were read, and end with the chart as it's worked out,
 before it's drawn. For every such chart:
-- A dated section is never above one with an earlier year.
+- A dated section is never above one with an earlier year, and no year is before 1000.
 - The rows are exactly the sections that were read, with their names, years and counts unchanged.
 - Each row's percentages total 100, and each is less than one point from its exact share.
 - Each style has one column, with its own name. Its bars are that style's shares of the rows, to a

@@ -9,7 +9,7 @@ const separators: List<csv.Separator> = [',', ';', '\t', '|']
 const names_of_totals: List<Text> = ["total", "totals", "subtotal", "grand total", "sum"]
 
 pub type Count = Int where 0 <= it <= max_stones
-pub type Year = Int where 1 <= it <= 9999
+pub type Year = Int where 1000 <= it <= 9999
 
 // One section's stones, by style. Without any stones it would have no percentages.
 pub type Counts = List<Count> where 1 <= it.sum() <= max_stones
@@ -165,7 +165,7 @@ fn refuse_total(name: Str, part: Str, kind: Str) {
 fn parse_year(cell: Str) -> Year? {
   if cell.is_empty() { return none }
   if cell.to_int() is some(number) and Year.of(number) is some(year) { return year }
-  fail Mistake { message: "the year must be blank or from 1 to 9999, not \"{cell}\"" }
+  fail Mistake { message: "the year must be blank or from 1000 to 9999, not \"{cell}\"" }
 }
 
 fn parse_count(cell: Str, style: Str) -> Count {

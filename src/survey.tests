@@ -59,7 +59,7 @@ test "a bad row is refused with its line" {
 
   year = each("0", "10000", "c. 1790", "1790-1800")
   expect refusal(start + "B,{year},1,1")
-    == "line 4: the year must be blank or from 1 to 9999, not \"{year}\""
+    == "line 4: the year must be blank or from 1000 to 9999, not \"{year}\""
 
   count = each("-1", "2.5", "few", "1000000001", "99999999999999999999")
   expect refusal(start + "B,,1,{count}")
