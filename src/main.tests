@@ -173,6 +173,17 @@ test "--out spares a file that only begins as a chart does" with scenarios {
   })
 }
 
+test "--out spares counts that have a chart after them" with scenarios {
+  with_tool(() => {
+    // As `seriate c.csv >> kept.csv` leaves them.
+    small = "section,year,Skull\nA,1700,1\n"
+    write_file("c.csv", small)
+    kept = small + run_command("c.csv").stdout
+    write_file("kept.csv", kept)
+    expect run_command("c.csv -o kept.csv") == refused and read_file("kept.csv") == kept
+  })
+}
+
 type Contents = List<u8> where it.size > 0
 
 // Counts can be kept in any format, so a chart is the only thing that's known not to hold any.
