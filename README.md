@@ -73,8 +73,9 @@ That those are the five names, however they're spaced or capitalized, is only te
 that the refusal gives.
 
 It's also proved that saving the chart is the program's only write to a file, and that it only
-happens after `--out` was checked and found safe to replace. Telling an earlier chart from other
-files is only tested, and the check is made once, before the search.
+happens after `--out` was seen to be missing, empty or no ordinary file, or was read and taken for a
+chart. So a file that can't be read is never replaced, unless it's empty. Telling an earlier chart
+from other files is only tested, and the check is made once, before the search.
 
 Only tested:
 - Reading the CSV file, with generated files in any order of rows and columns, and passing on the

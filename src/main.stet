@@ -67,6 +67,18 @@ fn run(options: Options) {
 // The counts may have come through standard input, converted on the way from a file of any format.
 // So the only contents that are safe to replace are an earlier chart's.
 fn may_replace(path: Path) -> Bool {
+  // Only what was seen allows it, and never a failure to look.
+  claim if succeeds and result {
+    any io.stat(looked_at) returned found {
+      looked_at == path
+        and if found is some(seen) and seen.kind is :file and seen.size > 0 {
+          any io.read(opened, _) returned contents {
+            opened == path and picture.is_drawing(contents)
+          }
+        }
+    }
+  }
+
   stat = io.stat(path) else return true
   stat.kind is not :file or stat.size == 0 or picture.is_drawing(io.read(path))
 }

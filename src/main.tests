@@ -1,6 +1,8 @@
 // These tests run the real main on a simulated machine.
+import file_details
 import server/scenarios {
-  CommandResult, check_all_or_nothing, read_file, read_file_bytes, run_command, write_file,
+  CommandResult, check_all_or_nothing, main_host, read_file, read_file_bytes, run_command,
+  write_file,
 }
 
 const counts = "section,year,Skull,Cherub,Urn\nA,,5,90,5\nB,1820,0,10,90\nC,1720,90,10,0\n"
@@ -192,6 +194,38 @@ test "--out leaves alone whatever isn't a chart" (kept: Contents) with scenarios
     write_file("kept", kept)
     expect run_command("counts.csv -o kept --resamples 1") == refused
     expect read_file_bytes("kept") == kept
+  })
+}
+
+fn set_mode(path: Path, mode: Int) {
+  main_host().edit_disk(disk => {
+    with Fs, Disk, FileInfo, FileControl = edit disk { file_details.chmod(path, mode) }
+  })
+}
+
+test "--out spares counts that it can't read, though it could replace them" with scenarios {
+  with_tool(() => {
+    write_file("kept.csv", counts)
+    set_mode("kept.csv", each(0o200, 0o000))
+    expect run_command("counts.csv -o kept.csv") == CommandResult {
+      exit_code: 3,
+      stderr: "seriate: the chart wasn't written: \"kept.csv\": access is denied\n",
+    }
+
+    expect read_file("kept.csv") == counts
+  })
+}
+
+test "--out spares counts whichever call to the disk fails" with scenarios {
+  with_tool(() => {
+    write_file("kept.csv", counts)
+    calls_before = each(0..20)
+    main_host().edit_disk(disk => { disk.failing_calls = [calls_before] })
+    ended = run_command("- -o kept.csv", input: counts)
+    has_failed = main_host().edit_disk(disk => disk.failing_calls.is_empty())
+    expect ended.exit_code == if has_failed { 3 } else { 2 }
+    expect calls_before < 19 or not has_failed  // So every call has had its turn.
+    expect read_file("kept.csv") == counts
   })
 }
 
