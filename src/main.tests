@@ -186,6 +186,15 @@ test "--out spares counts that have a chart after them" with scenarios {
   })
 }
 
+test "--out spares counts that are between two charts" with scenarios {
+  with_tool(() => {
+    printed = run_command("counts.csv").stdout
+    kept = printed + counts + printed
+    write_file("kept", kept)
+    expect run_command("counts.csv -o kept") == refused and read_file("kept") == kept
+  })
+}
+
 type Contents = List<u8> where it.size > 0
 
 // Counts can be kept in any format, so a chart is the only thing that's known not to hold any.
