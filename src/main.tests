@@ -206,6 +206,34 @@ test "--out leaves alone whatever isn't a chart" (kept: Contents) with scenarios
   })
 }
 
+type Piece = counts | chart | cut_short(percent: PartWay)
+type PartWay = Int where 1 <= it <= 99
+type Pieces = List<Piece> where it.size <= 4
+
+test "--out replaces what >> has built up only if it's all whole charts" (pieces: Pieces)
+    with scenarios {
+  with_tool(() => {
+    command = "counts.csv --resamples 1 --title '<svg </svg>'"
+    printed = run_command(command).stdout
+    var kept = ""
+    for piece in pieces {
+      kept.add(match piece {
+        :counts => counts
+        :chart => printed
+        :cut_short(percent) => printed.first_bytes(printed.size * percent / 100)
+      })
+    }
+
+    write_file("kept", kept)
+    ended = run_command("{command} -o kept")
+    if pieces.all(piece => piece is :chart) {
+      expect ended == CommandResult {} and read_file("kept") == printed
+    } else {
+      expect ended == refused and read_file("kept") == kept
+    }
+  })
+}
+
 fn set_mode(path: Path, mode: Int) {
   main_host().edit_disk(disk => {
     with Fs, Disk, FileInfo, FileControl = edit disk { file_details.chmod(path, mode) }
