@@ -47,5 +47,7 @@
   the counts can't tell apart are bracketed.
 - Brackets may overlap, and one that lies inside another is left out. Their figures are rounded up.
 - A section with fewer than 20 stones is starred, since resampling can understate its doubt.
-- `--out` only replaces a file that's empty or looks like one of seriate's charts. Any other may hold
-  counts, so it's refused, and so is one that can't be read to find out.
+- `--out` only replaces a file that's empty or looks like seriate's charts, whole and with nothing
+  before, between or after them. Any other may hold counts, so it's refused with exit 2, which may
+  include a chart that an editor has saved again. One that can't be read to find out gives exit 3.
+  Text that was pasted inside a chart isn't noticed.

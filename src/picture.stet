@@ -74,11 +74,12 @@ pub fn draw(chart: Chart, title: Str) -> Text {
   page.xml()
 }
 
-// True if a file looks like one of `draw`'s, with nothing added before or after it.
+// True if a file looks like one or more of `draw`'s, with nothing before, between or after them.
 pub fn is_drawing(file: [u8]) -> Bool {
-  file.starts_with("<svg ")
-    and file.contains("<rect class='paper' ")
-    and file.trim_end().ends_with("</svg>")
+  file.starts_with("<svg ") and file.utf8_lossy().split_text("<svg ")[1..].all(part => {
+    (body, after) = part.cut_text("</svg>")
+    body.contains("<rect class='paper' ") and after is some(rest) and rest.trim().is_empty()
+  })
 }
 
 fn lay_out(chart: Chart, title: Str) -> Layout {
