@@ -1,15 +1,7 @@
 # Notes
 
 ## Open questions about the spec
-- **How often must an order change to earn a bracket?** With enough resamples almost any two
-  neighbors trade places once. So two sections are bracketed when they trade places in more than 5%
-  of the resamples. `--tolerance 0` brackets every change.
-- **What is a known date?** Here it's one year for a section. A range or a full date is refused, so
-  staff have to choose the year that stands for the section.
-- **What about a section with no stones?** Its percentages can't total 100, so the file is refused
-  with the line to remove. The section is never left out silently.
-- **Must sections with the same year be neighbors?** The spec only asks for date order, so their
-  styles place them, and undated sections may come between.
+None.
 
 ## Rules that must always hold
 1. Sections with known dates stay in date order, whatever their styles suggest.
@@ -32,7 +24,12 @@
 - Only the first mistake in a file is reported. Its message quotes a name or a cell in the case that
   it was written in, without the extra spaces.
 - Two sections, or two columns, can't have the same name, even in a different case.
+- A known date is one year. A range or a full date is refused, so staff choose the year that stands
+  for the section.
 - A year's century is never guessed. A slip that's still from 1000 to 9999 isn't noticed.
+- Sections with the same year needn't be neighbors. Their styles place them, and undated sections may
+  come between.
+- A section with no stones is refused with its line, since its percentages can't total 100.
 - A section has at most a billion stones, which keeps the arithmetic exact.
 - Percentages are rounded down, and the points left over go to the largest remainders. Of two that
   tie, the style that's earlier in the file gets the point.
@@ -45,6 +42,8 @@
 - With a direction, the chart warns if more resamples than the tolerance come out upside down.
 - Each of the equally good orders that the search finds is as likely to be chosen, so sections that
   the counts can't tell apart are bracketed.
+- Two sections are bracketed when they trade places in more than the tolerance, which is 5% of the
+  resamples unless it's set. `--tolerance 0` brackets every change.
 - Brackets may overlap, and one that lies inside another is left out. Their figures are rounded up.
 - A section with fewer than 20 stones is starred, since resampling can understate its doubt.
 - `--out` only replaces a file that's empty or looks like seriate's charts, whole and with nothing

@@ -75,7 +75,8 @@ that the refusal gives.
 It's also proved that saving the chart is the program's only write to a file, and that it only
 happens after `--out` was seen to be missing, empty or no ordinary file, or was read and taken for a
 chart. So a file that can't be read is never replaced, unless it's empty. Telling an earlier chart
-from other files is only tested, and the check is made once, before the search.
+from other files is only tested. The check is made once, before the search, so a file that's saved
+under that name during the run is overwritten.
 
 Only tested:
 - Reading the CSV file, with generated files in any order of rows and columns, and passing on the
