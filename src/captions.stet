@@ -1,5 +1,6 @@
 // The sentences on the chart.
 import ./chart { Chart, Row, Settings }
+import ./dates { undated }
 import ./doubt
 
 const few_stones = 20
@@ -8,7 +9,7 @@ pub const few_stones_mark = "*"
 pub fn subtitle(chart: Chart) -> Text {
   sections = chart.rows.size.with_noun("section", "sections")
   stones = chart.rows.sum(row => row.section.counts.sum()).with_noun("stone", "stones")
-  dated = chart.rows.count(row => row.section.year is not none)
+  dated = chart.rows.count(row => row.section.date != undated)
   "{sections} · {stones} · {dated.with_noun("known date", "known dates")}"
 }
 

@@ -1,6 +1,6 @@
 // Works out all that the chart says. Where it goes on the page is left to picture.stet.
 import random
-import ./dates { fix_direction, is_later }
+import ./dates { fix_direction, is_later, is_wholly_earlier }
 import ./doubt { Bracket, Percent, Trial, covers_every_change, is_earned }
 import ./percent { are_fair, percentages }
 import ./search { is_order }
@@ -31,24 +31,21 @@ pub type Chart {
   pub readonly settings: Settings,
   trials: ProofOnly<List<Trial>>,
 }
-  // A dated section is never above one with an earlier year.
+  // No section is above one whose date is wholly earlier.
   claim every below, lower in @rows {
     every upper in @rows[..below] {
-      if upper.section.year is some(first) and lower.section.year is some(second) {
-        first <= second
-      }
+      not is_wholly_earlier(lower.section.date, upper.section.date)
     }
   }
   // No year has lost its century.
   claim every row in @rows {
-    if row.section.year is some(year) { year >= 1000 }
+    (if row.section.date.first is some(year) { year >= 1000 })
+      and if row.section.date.last is some(year) { year >= 1000 }
   }
   claim every row in @rows { are_fair(row.percents, row.section.counts) }
-  // An end is called older exactly when two rows have different known years.
+  // An end is called older exactly when some row's date is wholly earlier than another's.
   claim (@direction is :oldest_first) == any one in @rows {
-    any other in @rows {
-      one.section.year is some(first) and other.section.year is some(second) and first != second
-    }
+    any other in @rows { is_wholly_earlier(one.section.date, other.section.date) }
   }
   // Each style has one column, whose bars are that style's shares of the rows.
   claim is_order(@columns.map(column => column.style), @columns.size)
@@ -63,10 +60,7 @@ pub type Chart {
   // A bracket never puts in doubt what the dates of its two ends have settled.
   claim every bracket in @brackets {
     bracket.first < bracket.last < @rows.size
-      and if @rows[bracket.first].section.year is some(first)
-          and @rows[bracket.last].section.year is some(last) {
-            first == last
-          }
+      and not is_wholly_earlier(@rows[bracket.first].section.date, @rows[bracket.last].section.date)
   }
   claim @backward_trials == @trials.count(trial => trial.runs_backward())
 
@@ -82,20 +76,20 @@ pub fn arrange(survey: Survey, settings: Settings) -> Chart {
   claim every column in result.columns { survey.styles.get(column.style) == column.name }
   claim result.settings == settings
 
-  years = survey.sections.map(section => section.year)
+  dates = survey.sections.map(section => section.date)
   shares = Shares.of(survey.sections.map(section => section.counts))
-  direction: Direction = if fix_direction(years) { :oldest_first } else { :unknown }
+  direction: Direction = if fix_direction(dates) { :oldest_first } else { :unknown }
 
   var rng = random.stream(settings.seed, 0)
-  var order = search.best_order(shares, years, starts, edit rng)
+  var order = search.best_order(shares, dates, starts, edit rng)
 
   // Either way up is as good, so go by the end sections' names, and a new seed won't flip the
   // chart.
   if direction is :unknown and order[0] > order[order.size - 1] { order.reverse() }
 
   rows = order.map(number => row_of(survey.sections[number]))
-  proof permutation_map(order, range_list(0, years.size), number => survey.sections[number])
-  prove range_list(0, years.size).map(number => survey.sections[number]) == survey.sections
+  proof permutation_map(order, range_list(0, dates.size), number => survey.sections[number])
+  prove range_list(0, dates.size).map(number => survey.sections[number]) == survey.sections
   prove rows.map(row => row.section) == order.map(number => survey.sections[number])
 
   trials = doubt.run_trials(rows.map(row => row.section), settings.resamples, settings.seed)
@@ -104,7 +98,7 @@ pub fn arrange(survey: Survey, settings: Settings) -> Chart {
   // A bracket's ends traded places in some trial, and every trial keeps the dates.
   prove every bracket in brackets {
     bracket.first < bracket.last < rows.size
-      and not is_later(rows[bracket.last].section.year, rows[bracket.first].section.year)
+      and not is_later(rows[bracket.last].section.date, rows[bracket.first].section.date)
   } by {
     prove any trial in trials { trial.places[bracket.first] > trial.places[bracket.last] }
   }

@@ -1,7 +1,7 @@
 // Finds the sections whose order changes when the counts are resampled.
 import parallel
 import random { Rng }
-import ./dates { fix_direction }
+import ./dates { fix_direction, is_wholly_earlier }
 import ./resample { redraw }
 import ./search { is_order }
 import ./spindles { Shares }
@@ -24,7 +24,7 @@ pub fn run_trials(rows: [Section], count: Size, seed: Int) -> List<Trial> {
   claim result.size == count
   claim every trial in result { is_possible(trial, rows) }
 
-  has_direction = fix_direction(rows.map(section => section.year))
+  has_direction = fix_direction(rows.map(section => section.date))
   parallel.filled_by(count, number => {
     // The chart's own search uses stream 0.
     var rng = random.stream(seed, number + 1)
@@ -33,11 +33,11 @@ pub fn run_trials(rows: [Section], count: Size, seed: Int) -> List<Trial> {
 }
 
 fn run_trial(rows: [Section], has_direction: Bool, edit rng: Rng) -> Trial {
-  proved require has_direction == fix_direction(rows.map(section => section.year))
+  proved require has_direction == fix_direction(rows.map(section => section.date))
   claim is_possible(result, rows)
 
   shares = Shares.of(rows.map(section => redraw(section.counts, edit rng)))
-  order = search.best_order(shares, rows.map(section => section.year), starts, edit rng)
+  order = search.best_order(shares, rows.map(section => section.date), starts, edit rng)
   trial = Trial.of(order)
 
   // Without a direction, an order that's upside down is the same order.
@@ -45,16 +45,12 @@ fn run_trial(rows: [Section], has_direction: Bool, edit rng: Rng) -> Trial {
   if not has_direction and trial.runs_backward() { Trial.of(order.reversed()) } else { trial }
 }
 
-// Each section has a row to itself, and none is above one with an earlier year.
+// Each section has a row to itself, and none is above one whose date is wholly earlier.
 pub spec fn is_possible(trial: Trial, rows: [Section]) -> Bool {
   trial.places.size == rows.size and every one, place in trial.places {
     place < rows.size and every other, other_place in trial.places {
       (one == other or place != other_place)
-        and if rows[one].year is some(first)
-            and rows[other].year is some(second)
-            and first < second {
-              place < other_place
-            }
+        and if is_wholly_earlier(rows[one].date, rows[other].date) { place < other_place }
     }
   }
 }

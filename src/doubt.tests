@@ -1,3 +1,4 @@
+import ./dates { Date, undated }
 import ./survey
 
 fn trials_of(orders: [List<Size>]) -> List<Trial> { orders.map(order => Trial.of(order)) }
@@ -102,8 +103,8 @@ fn relay(lengths: [Int], dated: [Int]) -> List<Section> {
       if step > 0 { counts[style + 1] = 1200 - counts[style] }
 
       row = sections.size
-      year: survey.Year? = if dated.has(row) { 1700 + row } else { none }
-      sections.push(Section { name: "{row}", year, counts })
+      date = if dated.has(row) { Date.in_year(1700 + row) } else { undated }
+      sections.push(Section { name: "{row}", date, counts })
     }
   }
 

@@ -2,6 +2,7 @@
 import markup
 import ./captions
 import ./chart { Chart, Column, Row }
+import ./dates { undated }
 import ./doubt { Bracket }
 import ./spindles { Share }
 import ./svg { number, point, text_width }
@@ -187,8 +188,8 @@ fn draw_row(row: Row, at: Size, layout: Layout) -> Html {
 
   baseline = layout.baseline(at)
   parts.push(svg.text("section", layout.names, baseline, row.section.name))
-  if row.section.year is some(year) {
-    parts.push(svg.text("year", layout.years, baseline, "{year}"))
+  if row.section.date != undated {
+    parts.push(svg.text("year", layout.years, baseline, row.section.date.text()))
   }
 
   parts.push(svg.text("stones right", layout.stones_end, baseline, stone_count(row)))

@@ -1,8 +1,7 @@
 // Searches for the order with the least dips, among those that keep the known dates.
 import random { Rng }
-import ./dates { is_later, keeps_dates, sort_dated }
+import ./dates { Date, is_later, keeps_dates, sort_dated }
 import ./spindles { Shares, places_in }
-import ./survey { Year }
 
 // On made-up cemeteries, more passes than this found no better orders.
 const rough_passes = 4
@@ -12,39 +11,39 @@ pub spec fn is_order(order: [Int], size: Int) -> Bool { is_permutation(order, ra
 
 // Returns the best order that's reached from `starts` random ones. Of equally good orders, `rng`
 // picks one, so that resampling exposes sections that the counts can't tell apart.
-pub fn best_order(shares: Shares, years: [Year?], starts: Int, edit rng: Rng) -> List<Size> {
-  claim is_order(result, years.size)
-  claim keeps_dates(result, years)
+pub fn best_order(shares: Shares, dates: [Date], starts: Int, edit rng: Rng) -> List<Size> {
+  claim is_order(result, dates.size)
+  claim keeps_dates(result, dates)
 
-  var first = random_order(years.size, edit rng)
-  sort_dated(edit first, years)
+  var first = random_order(dates.size, edit rng)
+  sort_dated(edit first, dates)
 
   // Each is listed once, so that one that's easier to reach is no likelier to be picked.
   var best: List<List<Size>> = [first], least = shares.dips(first)
   for start in 0..starts {
     // The proof finds these invariants by itself, but only by a long search.
-    invariant every tied in best { is_order(tied, years.size) and keeps_dates(tied, years) }
+    invariant every tied in best { is_order(tied, dates.size) and keeps_dates(tied, dates) }
 
-    var order = random_order(years.size, edit rng)
+    var order = random_order(dates.size, edit rng)
 
     // Each kind of start reaches orders that the others miss.
     match start % 4 {
       0 | 1 => rough_out(edit order, shares)
-      2 => unfold(edit order, shares, unfolding_passes(shares, years.size, start / 4))
+      2 => unfold(edit order, shares, unfolding_passes(shares, dates.size, start / 4))
       else => {}
     }
 
     // A start is as likely to run against the dates as with them, so try it both ways up.
     for _ in 0..2 {
       // The orders still hold every section, and the best ones keep the dates.
-      invariant is_order(order, years.size)
-        and every tied in best { is_order(tied, years.size) and keeps_dates(tied, years) }
+      invariant is_order(order, dates.size)
+        and every tied in best { is_order(tied, dates.size) and keeps_dates(tied, dates) }
 
       // Reversing only rearranges the sections.
-      proof permutation_transitive(order.reversed(), order, range_list(0, years.size))
+      proof permutation_transitive(order.reversed(), order, range_list(0, dates.size))
       order.reverse()
-      settled = settle(order, shares, years, edit rng)
-      proof permutation_transitive(settled, order, range_list(0, years.size))
+      settled = settle(order, shares, dates, edit rng)
+      proof permutation_transitive(settled, order, range_list(0, dates.size))
 
       dips = shares.dips(settled)
       if dips < least {
@@ -107,12 +106,12 @@ fn unfolding_passes(shares: Shares, sections: Size, attempt: Size) -> Int {
 }
 
 // Puts the dated sections in order, and then moves one section at a time until no move helps.
-fn settle(start: [Size], shares: Shares, years: [Year?], edit rng: Rng) -> List<Size> {
+fn settle(start: [Size], shares: Shares, dates: [Date], edit rng: Rng) -> List<Size> {
   claim is_permutation(result, start)
-  claim keeps_dates(result, years)
+  claim keeps_dates(result, dates)
 
   var order = copy start, has_improved = true
-  sort_dated(edit order, years)
+  sort_dated(edit order, dates)
 
   // Taking turns from the top down would send more misplaced sections down than up.
   var turns = copy start
@@ -120,7 +119,7 @@ fn settle(start: [Size], shares: Shares, years: [Year?], edit rng: Rng) -> List<
   while has_improved {
     has_improved = false
     for section in turns {
-      if reinsert(edit order, section, shares, years, edit rng) { has_improved = true }
+      if reinsert(edit order, section, shares, dates, edit rng) { has_improved = true }
     }
   }
 
@@ -132,19 +131,19 @@ fn reinsert(
   edit order: List<Size>,
   section: Size,
   shares: Shares,
-  years: [Year?],
+  dates: [Date],
   edit rng: Rng,
 ) -> Bool {
   claim is_permutation(order, old order)
-  claim if keeps_dates(old order, years) { keeps_dates(order, years) }
+  claim if keeps_dates(old order, dates) { keeps_dates(order, dates) }
 
   from = order.find(section) else panic("every section is in the order")
   order.remove(from)
   costs = shares.insertion_costs(section, order)
 
   var first = from, last = from
-  while first > 0 and not is_later(years[section], years[order[first - 1]]) { first -= 1 }
-  while last < order.size and not is_later(years[order[last]], years[section]) { last += 1 }
+  while first > 0 and not is_later(dates[section], dates[order[first - 1]]) { first -= 1 }
+  while last < order.size and not is_later(dates[order[last]], dates[section]) { last += 1 }
 
   to = first + pick_cheapest(costs[first..=last], edit rng)
   order.insert(to, section)

@@ -1,8 +1,8 @@
 import random
+import ./dates { NearYear, between, in_years, undated }
 import ./survey { Count, Counts }
 
 type Few = Int where 0 <= it <= 5
-type NearYear = Int where 1700 <= it <= 1703
 type SmallCemetery = List<(Few, Few, Few, NearYear?)> where 1 <= it.size <= 6
 
 // Sections in their true order, with five styles that peak one after another.
@@ -17,31 +17,34 @@ fn clear_cemetery(size: Size) -> Shares {
 }
 
 // Returns every order that begins with `placed` and keeps the dates.
-fn all_orders(years: [Year?], placed: List<Size> = []) -> List<List<Size>> {
-  if placed.size == years.size { return [placed] }
+fn all_orders(dates: [Date], placed: List<Size> = []) -> List<List<Size>> {
+  if placed.size == dates.size { return [placed] }
 
   var orders = List<List<Size>>()
-  for next in 0..years.size {
+  for next in 0..dates.size {
     if placed.has(next) { continue }
-    if years[next] is some(year) and placed.any(above => (years[above] else 0) > year) { continue }
-    orders.append(all_orders(years, placed + [next]))
+    if dates[next].last is some(last) and placed.any(above => (dates[above].first else 0) > last) {
+      continue
+    }
+
+    orders.append(all_orders(dates, placed + [next]))
   }
 
   orders
 }
 
-fn least_dips(shares: Shares, years: [Year?]) -> Int {
-  all_orders(years).map(order => shares.dips(order)).min() else panic("some order keeps the dates")
+fn least_dips(shares: Shares, dates: [Date]) -> Int {
+  all_orders(dates).map(order => shares.dips(order)).min() else panic("some order keeps the dates")
 }
 
 // Expects that `count` orders are equally good, and that a resample's search gives each its share.
-fn expect_even_ties(shares: Shares, years: [Year?], count: Size) {
-  least = least_dips(shares, years)
-  best = all_orders(years).filter(order => shares.dips(order) == least)
+fn expect_even_ties(shares: Shares, dates: [Date], count: Size) {
+  least = least_dips(shares, dates)
+  best = all_orders(dates).filter(order => shares.dips(order) == least)
   expect best.size == count
 
   var seen = Map<List<Size>, Int>(), rng = random.new(1)
-  for _ in 0..1000 * count { seen.increment(best_order(shares, years, 16, edit rng)) }
+  for _ in 0..1000 * count { seen.increment(best_order(shares, dates, 16, edit rng)) }
 
   // Chance alone moves each of these by about 30.
   for order in best { expect 900 < (seen.get(order) else 0) < 1100 }
@@ -52,30 +55,55 @@ test "a small cemetery gets as good an order as trying them all" (
   seed: u8,
 ) {
   shares = Shares.of(sections.map(((a, b, c, _)) => [a, b, c + 1]))
-  years: List<Year?> = sections.map(section => section.3)
+  dates = sections.map(section => between(section.3, section.3))
   var rng = random.new(seed)
-  expect shares.dips(best_order(shares, years, 100, edit rng)) == least_dips(shares, years)
+  expect shares.dips(best_order(shares, dates, 100, edit rng)) == least_dips(shares, dates)
+}
+
+type SpannedCemetery = List<(Few, Few, Few, NearYear?, NearYear?)> where 1 <= it.size <= 6
+
+test "with spans and bounds too, the order is as good as trying them all" (
+  sections: SpannedCemetery,
+  seed: u8,
+) {
+  shares = Shares.of(sections.map(((a, b, c, _, _)) => [a, b, c + 1]))
+  dates = sections.map(section => between(section.3, section.4))
+  var rng = random.new(seed)
+  expect shares.dips(best_order(shares, dates, 100, edit rng)) == least_dips(shares, dates)
+}
+
+test "where dates overlap by one year the styles decide, and a year later they don't" {
+  (first, expected) = each((1800, [0, 1, 2, 3]), (1801, [0, 2, 1, 3]))
+  dates = [
+    Date { last: 1700 },
+    Date { first, last: 1850 },
+    Date { first: 1750, last: 1800 },
+    Date { first: 1900 },
+  ]
+  var rng = random.new(1)
+  expect best_order(clear_cemetery(4), dates, 4, edit rng) == expected
 }
 
 test "a large cemetery's order is recovered, and two dates turn it the right way up" {
-  var years = List<Year?>.filled(60, none), rng = random.new(each(1..4))
+  var dates = List.filled(60, undated), rng = random.new(each(1..4))
   is_backward = each(false, true)
-  years[20] = 1750
-  years[25] = if is_backward { 1740 } else { 1760 }
+  dates[20] = Date.in_year(1750)
+  dates[25] = Date.in_year(if is_backward { 1740 } else { 1760 })
   truth = List<Size>.filled_by(60, row => if is_backward { 59 - row } else { row })
-  expect best_order(clear_cemetery(60), years, 4, edit rng) == truth
+  expect best_order(clear_cemetery(60), dates, 4, edit rng) == truth
 }
 
 test "dates win over styles that contradict them" {
   var rng = random.new(1)
-  expect best_order(clear_cemetery(4), [1720, 1700, 1730, 1710], 4, edit rng) == [1, 3, 0, 2]
+  expect best_order(clear_cemetery(4), in_years([1720, 1700, 1730, 1710]), 4, edit rng)
+    == [1, 3, 0, 2]
 }
 
 test "sections that can't be told apart come out in every order" {
   shares = Shares.of([[4, 0, 0], [0, 4, 0], [0, 0, 4]])
   var seen = Set<List<Size>>(), rng = random.new(1)
   for _ in 0..100 {
-    seen.add(best_order(shares, [none, none, none], 4, edit rng))
+    seen.add(best_order(shares, in_years([none, none, none]), 4, edit rng))
   }
 
   expect seen.size == 6
@@ -83,19 +111,19 @@ test "sections that can't be told apart come out in every order" {
 
 test "the best order is found where no rough order leads to it" {
   shares = Shares.of([[1, 1, 1], [4, 0, 4], [3, 4, 5], [3, 3, 1], [0, 0, 1]])
-  years: List<Year?> = [1700, 1700, none, 1702, 1701]
+  dates = in_years([1700, 1700, none, 1702, 1701])
   var rng = random.new(0)
-  expect shares.dips(best_order(shares, years, 100, edit rng)) == least_dips(shares, years)
+  expect shares.dips(best_order(shares, dates, 100, edit rng)) == least_dips(shares, dates)
 }
 
 test "sections that share no style with the dated ones go above them as often as below" {
   shares = Shares.of([[90, 10, 0, 0], [10, 90, 0, 0], [0, 0, 90, 10], [0, 0, 10, 90]])
-  expect_even_ties(shares, [1700, 1720, none, none], 4)
+  expect_even_ties(shares, in_years([1700, 1720, none, none]), 4)
 }
 
 test "an order that's hard to reach is picked as often as an equally good one" {
   shares = Shares.of([[1, 0, 1, 0], [1, 0, 2, 0], [1, 0, 0, 0], [1, 1, 0, 1], [1, 1, 0, 1]])
-  expect_even_ties(shares, [none, 1710, none, 1700, 1700], 4)
+  expect_even_ties(shares, in_years([none, 1710, none, 1700, 1700]), 4)
 }
 
 // Where there are more ties than starts, only this keeps the choice even.
@@ -103,7 +131,9 @@ test "a split pair joins up above the dated sections as often as below" {
   shares = Shares.of([[90, 10, 0, 0], [10, 90, 0, 0], [0, 0, 90, 10], [0, 0, 10, 90]])
   var above = 0, rng = random.new(1)
   for _ in 0..1000 {
-    if settle([2, 0, 1, 3], shares, [1700, 1720, none, none], edit rng)[0] != 0 { above += 1 }
+    if settle([2, 0, 1, 3], shares, in_years([1700, 1720, none, none]), edit rng)[0] != 0 {
+      above += 1
+    }
   }
 
   expect 450 < above < 550

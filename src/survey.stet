@@ -1,6 +1,7 @@
 // The staff's counts, and how they're read from a spreadsheet's CSV file.
 import csv
 import unicode
+import ./dates { Date, Year, undated }
 
 // This is far beyond any cemetery, and keeps the arithmetic on shares exact.
 pub const max_stones = 1_000_000_000
@@ -9,12 +10,11 @@ const separators: List<csv.Separator> = [',', ';', '\t', '|']
 const names_of_totals: List<Text> = ["total", "totals", "subtotal", "grand total", "sum"]
 
 pub type Count = Int where 0 <= it <= max_stones
-pub type Year = Int where 1000 <= it <= 9999
 
 // One section's stones, by style. Without any stones it would have no percentages.
 pub type Counts = List<Count> where 1 <= it.sum() <= max_stones
 
-pub data Section { name: Text, year: Year?, counts: Counts }
+pub data Section { name: Text, date: Date, counts: Counts }
 
 pub data Survey { styles: List<Text>, sections: List<Section> }
   where sections.size > 0 and every section in sections { section.counts.size == styles.size }
@@ -141,7 +141,7 @@ fn parse_section(cells: [Text], header: [Text], columns: Columns) -> Section {
   if name.is_empty() { fail Mistake { message: "the section has no name" } }
   refuse_total(name, "row", "section")
 
-  year = parse_year(cells[columns.year])
+  date = parse_date(cells[columns.year])
   counts = columns.styles.map(column => parse_count(cells[column], header[column]))
   stones = counts.sum()
   if stones == 0 {
@@ -152,7 +152,7 @@ fn parse_section(cells: [Text], header: [Text], columns: Columns) -> Section {
     fail Mistake { message: "section \"{name}\" has over a billion stones" }
   }
 
-  Section { name, year, counts }
+  Section { name, date, counts }
 }
 
 fn refuse_total(name: Str, part: Str, kind: Str) {
@@ -162,9 +162,9 @@ fn refuse_total(name: Str, part: Str, kind: Str) {
   }
 }
 
-fn parse_year(cell: Str) -> Year? {
-  if cell.is_empty() { return none }
-  if cell.to_int() is some(number) and Year.of(number) is some(year) { return year }
+fn parse_date(cell: Str) -> Date {
+  if cell.is_empty() { return undated }
+  if cell.to_int() is some(number) and Year.of(number) is some(year) { return Date.in_year(year) }
   fail Mistake { message: "the year must be blank or from 1000 to 9999, not \"{cell}\"" }
 }
 

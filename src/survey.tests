@@ -10,8 +10,8 @@ test "sections are read in order of name, and blank cells are undated or zero" {
   expect parse("section,year,Cherub,Urn\nWest,1790,3,\nEast,,1,2\n") == Survey {
     styles: ["Cherub", "Urn"],
     sections: [
-      Section { name: "East", year: none, counts: [1, 2] },
-      Section { name: "West", year: 1790, counts: [3, 0] },
+      Section { name: "East", date: undated, counts: [1, 2] },
+      Section { name: "West", date: Date.in_year(1790), counts: [3, 0] },
     ],
   }
 }
@@ -20,7 +20,7 @@ test "a spreadsheet's habits are accepted" {
   file = "\u{feff}\"Urn and\nwillow\"; Year ;SECTION\r\n;;\r\n 4 ;1801; Old  yard\r\n\r\n"
   expect parse(file) == Survey {
     styles: ["Urn and willow"],
-    sections: [Section { name: "Old yard", year: 1801, counts: [4] }],
+    sections: [Section { name: "Old yard", date: Date.in_year(1801), counts: [4] }],
   }
 }
 
@@ -32,7 +32,7 @@ test "commas in the names, or a blank line at the top, don't hide the separator"
 
   expect parse(file) == Survey {
     styles: ["Urn, willow, drape", "Skull, bones, wings"],
-    sections: [Section { name: "Row 1, east", year: 1700, counts: [1, 2] }],
+    sections: [Section { name: "Row 1, east", date: Date.in_year(1700), counts: [1, 2] }],
   }
 }
 
@@ -70,7 +70,7 @@ test "a year of four digits is read as written, and no shorter one is completed"
   for year in -10..=10_010 {
     file = "section,year,Urn\nA,1722,1\nB,{year},1"
     if year > 0 and "{year}".size == 4 {
-      expect parse(file).sections[1].year is some(found) and found == year
+      expect parse(file).sections[1].date == Date.in_year(Year(year))
     } else {
       expect refusal(file) == "line 3: the year must be blank or from 1000 to 9999, not \"{year}\""
     }
@@ -118,7 +118,12 @@ test "every section is read with its own year and counts, however the file is ar
   for number, entry in entries {
     name = "{number.zero_pad(2)} {entry.name.words}"
     counts = [entry.counts[0], entry.counts[1], entry.counts[2] + 1]
-    sections.push(Section { name, year: entry.year, counts: styles.map(style => counts[style]) })
+    sections.push(Section {
+      name,
+      date: Date { first: entry.year, last: entry.year },
+      counts: styles.map(style => counts[style]),
+    })
+
     rows.push(
       counts.map(count => if count == 0 { "" } else { "{count}" })
         + [quoted(name), entry.year.map(year => "{year}") else ""]
@@ -152,7 +157,7 @@ test "any separator is found, whichever others are in the names" (
 
   expect parse((if has_blank_line { " \n" } else { "" }) + lines.join("\n")) == Survey {
     styles: [style.replace("\t", " ")],
-    sections: [Section { name: name.replace("\t", " "), year: 1700, counts: [1] }],
+    sections: [Section { name: name.replace("\t", " "), date: Date.in_year(1700), counts: [1] }],
   }
 }
 
@@ -223,5 +228,5 @@ test "a longer name is accepted, even if its figures are the totals" (spelling: 
   name = each("{spelling.name()} Plot", "Old {spelling.name()}", "{spelling.name()}ner")
   survey = parse("section,year,Urn,Skull,{name}\nA,,1,2,3\nB,,4,5,9\n{name},,5,7,12")
   expect survey.styles[2] == name
-  expect survey.sections.has(Section { name, year: none, counts: [5, 7, 12] })
+  expect survey.sections.has(Section { name, date: undated, counts: [5, 7, 12] })
 }

@@ -1,0 +1,46 @@
+// Sections that each have one year or none.
+pub fn in_years(years: [Year?]) -> List<Date> {
+  years.map(year => Date { first: year, last: year })
+}
+
+// Years so close together that dates often meet and overlap.
+pub type NearYear = Int where 1700 <= it <= 1703
+
+pub fn between(one: NearYear?, other: NearYear?) -> Date {
+  if one is some(first) and other is some(last) and first > last {
+    return Date { first: last, last: first }
+  }
+
+  Date { first: one.map(year => Year(year)), last: other.map(year => Year(year)) }
+}
+
+test "dated sections trade rows, and undated ones stay put" {
+  var order: List<Size> = [0, 1, 2, 3, 4]
+  sort_dated(edit order, in_years([1800, none, 1700, none, 1750]))
+  expect order == [2, 1, 4, 3, 0]
+}
+
+test "an order that keeps the dates is left alone, even where years tie" {
+  var order: List<Size> = [2, 0, 3, 1]
+  sort_dated(edit order, in_years([1700, 9999, 1700, none]))
+  expect order == [2, 0, 3, 1]
+}
+
+test "a span that overlaps two dates doesn't keep them from trading rows" {
+  var order: List<Size> = [0, 1, 2]
+  sort_dated(edit order, [
+    Date { first: 1801 },
+    Date { first: 1750, last: 1850 },
+    Date { last: 1800 },
+  ])
+  expect order == [2, 1, 0]
+}
+
+expect not fix_direction(in_years([none, none]))
+expect not fix_direction(in_years([1790, none]))
+expect not fix_direction(in_years([1790, none, 1790]))
+expect fix_direction(in_years([1790, none, 1791]))
+expect not fix_direction([Date { first: 1750, last: 1790 }, Date { first: 1790 }])
+expect not fix_direction([Date { first: 1000 }, Date { first: 9999 }])
+expect not fix_direction([Date { last: 1000 }, Date { last: 9999 }])
+expect fix_direction([Date { first: 1791 }, Date { last: 1790 }])
