@@ -31,6 +31,12 @@ test "the subtitle counts the sections, the stones and the known dates" {
     == "3 sections · 1,055 stones · 1 known date"
 }
 
+test "spans and bounds count as known dates" {
+  counted = survey.parse("section,year,Urn\nA,1700-1800,1\nB,after 1750,1\nC,before 1900,1\nD,,1")
+  expect subtitle(chart.arrange(counted, Settings { seed: 1, resamples: 1, tolerance: 5 }))
+    == "4 sections · 4 stones · 3 known dates"
+}
+
 test "the note on brackets names the settings, and says if there are none" {
   expect notes(weakly_dated(7, seed: 3))[2]
     == "Sections that traded places in over 7% of 50 resamples (seed 3) share a bracket. Its figure is how often its two ends did."

@@ -14,6 +14,25 @@ pub const undated = Date {}
 
 pub fn Date.in_year(year: Year) -> Date { Date { first: year, last: year } }
 
+// Reads a year cell that has no extra spaces. Returns none if it's in none of the forms.
+pub fn Date.parse(cell: Str) -> Date? {
+  if cell.is_empty() { return undated }
+  if cell.to_int() is some(number) { return Date.in_year(try Year.of(number)) }
+
+  words = cell.lower_ascii().replace("–", "-")
+  if words.strip_prefix("after ") is some(year) { return Date { first: try parse_end(year) } }
+  if words.strip_prefix("before ") is some(year) { return Date { last: try parse_end(year) } }
+
+  (start, end) = words.cut('-')
+  (first, last) = (try parse_end(start), try parse_end(try end))
+  if first <= last { Date { first, last } } else { none }
+}
+
+fn parse_end(text: Str) -> Year? {
+  digits = text.trim()
+  if digits.size == 4 { Year.of(try digits.parse_digits(10)) } else { none }
+}
+
 pub fn Date.text(self) -> Text {
   match (@first, @last) {
     (none, none) => ""

@@ -44,3 +44,23 @@ expect not fix_direction([Date { first: 1750, last: 1790 }, Date { first: 1790 }
 expect not fix_direction([Date { first: 1000 }, Date { first: 9999 }])
 expect not fix_direction([Date { last: 1000 }, Date { last: 9999 }])
 expect fix_direction([Date { first: 1791 }, Date { last: 1790 }])
+
+expect [Date { first: 1790, last: 1815 }, Date { first: 1830 }, Date { last: 1900 }].map(
+  date => date.text()
+) == ["1790-1815", "after 1830", "before 1900"]
+
+expect in_years([1800, none]).map(date => date.text()) == ["1800", ""]
+
+test "each end of a span or a bound is from 1000 to 9999" {
+  for number in 0..=10_010 {
+    (after, before) = (Date.parse("after {number}"), Date.parse("before {number}"))
+    (from, to) = (Date.parse("{number}-9999"), Date.parse("1000-{number}"))
+    if "{number}".size == 4 {
+      year = Year(number)
+      expect after == Date { first: year } and before == Date { last: year }
+      expect from == Date { first: year, last: 9999 } and to == Date { first: 1000, last: year }
+    } else {
+      expect [after, before, from, to].all(date => date is none)
+    }
+  }
+}

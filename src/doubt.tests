@@ -35,6 +35,12 @@ test "near twins are bracketed, unless their dates settle it" {
   expect spans(resampled("A,1700,95,5,0\nB,1740,50,45,5\nC,1741,49,45,6\nD,1800,0,30,70")) == []
 }
 
+test "near twins are bracketed if their dates share even one year" {
+  (first, expected) = each((1740, 1), (1741, 0))
+  rows = "A,1700,95,5,0\nB,1720-1740,50,45,5\nC,after {first},49,45,6\nD,1800,0,30,70"
+  expect spans(resampled(rows)) == List.filled(expected, (1, 2))
+}
+
 test "sections that tie are bracketed, though resampling can't change their counts" {
   expect spans(resampled("A,,50,0,0\nB,,50,0,0\nC,1750,50,50,0\nD,1800,0,30,70")) == [(0, 1)]
 }

@@ -77,11 +77,12 @@ test "a short year is refused" with scenarios {
     header = "section,year,Skull,Cherub,Urn\n"
     expect_mistake(
       header + "Knoll,1722,36,4,0\nElm Row,,10,25,5\nEast Wall,95,0,10,30\n",
-      `line 4: the year must be blank or from 1000 to 9999, not "95"`,
+      "line 4: {survey.year_rule}, not \"95\"",
     )
+    expect_mistake(header + "Knoll,999,36,4,0\n", "line 2: {survey.year_rule}, not \"999\"")
     expect_mistake(
-      header + "Knoll,999,36,4,0\n",
-      `line 2: the year must be blank or from 1000 to 9999, not "999"`,
+      header + "Knoll,1700-1750,36,4,0\nElm Row,1790-95,10,25,5\n",
+      "line 3: {survey.year_rule}, not \"1790-95\"",
     )
   })
 }

@@ -86,8 +86,9 @@ pub fn is_drawing(file: [u8]) -> Bool {
 fn lay_out(chart: Chart, title: Str) -> Layout {
   names = margin + if chart.direction is :oldest_first { 52.0 } else { 10.0 }
   years = names + widest(chart.rows.map(row => row.section.name) + ["Section"], body_size) + gutter
+  years_width = widest(chart.rows.map(row => row.section.date.text()) + ["9999"], body_size)
 
-  var x = years + text_width("9999", body_size) + gutter, slots = List<Slot>(), heading_lines = 1
+  var x = years + years_width + gutter, slots = List<Slot>(), heading_lines = 1
   for column in chart.columns {
     peak = column.bars.max() else panic("a chart has at least one row")
     room = max(bar_width(peak), narrowest_column)

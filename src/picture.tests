@@ -37,14 +37,18 @@ fn beside(drawing: Str, label: Str, class: Str) -> List<Str> {
 
 type Few = Int where 0 <= it <= 9
 
-table Date | cell: Str {
-  unknown  | ""
-  early    | "1700"
-  middle   | "1750"
-  far      | "9999"
+// An open end is beyond every year.
+table Dating  | cell: Str     | first: Int | last: Int {
+  unknown     | ""            | 0          | 10_000
+  early       | "1700"        | 1700       | 1700
+  middle      | "1750"        | 1750       | 1750
+  far         | "9999"        | 9999       | 9999
+  span        | "1700-1760"   | 1700       | 1760
+  lower_bound | "after 1750"  | 1750       | 10_000
+  upper_bound | "before 1749" | 0          | 1749
 }
 
-data Tally { date: Date, skulls: Few, cherubs: Few, urns: u16 }
+data Tally { date: Dating, skulls: Few, cherubs: Few, urns: u16 }
 type Tallies = List<Tally> where 1 <= it.size <= 8
 
 // The sections are named by number.
@@ -62,7 +66,7 @@ test "what's printed keeps the rules" (tallies: Tallies) {
   labels = elements(drawing, "section").sorted_by(label => length(label, "y"))
   expect labels.map(content).sorted().join("") == "01234567"[..tallies.size]
 
-  var years = List<Str>()
+  var above = List<Dating>(), is_anchored = false
   for label in labels {
     tally = tallies[content(label).to_int() else panic("sections are named by number")]
     percents = beside(drawing, label, "percent")
@@ -70,11 +74,11 @@ test "what's printed keeps the rules" (tallies: Tallies) {
     expect beside(drawing, label, "stones").join("").replace(",", "")
       == "{tally.skulls + tally.cherubs + tally.urns + 1}"
     expect beside(drawing, label, "year").join("") == tally.date.cell
-    if tally.date is not :unknown { years.push(tally.date.cell) }
+    expect above.all(date => date.first <= tally.date.last)
+    if above.any(date => date.last < tally.date.first) { is_anchored = true }
+    above.push(tally.date)
   }
 
-  expect years.is_sorted()
-  is_anchored = years.first() != years.last()
   expect ["old", "new", "class='arrow'"].all(
     word => drawing.replace("bold", "").contains(word) == is_anchored
   )
@@ -203,6 +207,13 @@ test "bars are centered under their own style, at one scale" {
   expect elements(drawing, "percent").map(content) == ["75%", "10%", "25%", "90%"]
   expect elements(drawing, "end").sorted_by(end => length(end, "y")).map(content)
     == ["older", "newer"]
+}
+
+test "the Year column is as wide as its dates" {
+  drawing = drawing_of("section,year,Urn\nA,{each("1700", "1700 – 1800", "BEFORE 1750")},1")
+  ([year], [bar]) =
+    (elements(drawing, "year"), elements(drawing, "bar")) else panic("there's one of each")
+  expect length(year, "x") + text_width(content(year), body_size) + gutter < length(bar, "x")
 }
 
 test "a rare style shows, and an absent one doesn't" {

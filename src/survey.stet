@@ -1,7 +1,7 @@
 // The staff's counts, and how they're read from a spreadsheet's CSV file.
 import csv
 import unicode
-import ./dates { Date, Year, undated }
+import ./dates { Date }
 
 // This is far beyond any cemetery, and keeps the arithmetic on shares exact.
 pub const max_stones = 1_000_000_000
@@ -163,9 +163,10 @@ fn refuse_total(name: Str, part: Str, kind: Str) {
 }
 
 fn parse_date(cell: Str) -> Date {
-  if cell.is_empty() { return undated }
-  if cell.to_int() is some(number) and Year.of(number) is some(year) { return Date.in_year(year) }
-  fail Mistake { message: "the year must be blank or from 1000 to 9999, not \"{cell}\"" }
+  forms = "like 1790, 1790-1815 (earlier year first), after 1830 or before 1900"
+  Date.parse(cell) else fail Mistake {
+    message: "the year must be blank or {forms}, with years from 1000 to 9999, not \"{cell}\"",
+  }
 }
 
 fn parse_count(cell: Str, style: Str) -> Count {

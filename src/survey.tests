@@ -1,4 +1,8 @@
 import random
+import ./dates { Year, undated }
+
+pub const year_rule = "the year must be blank or like 1790, 1790-1815 (earlier year first), "
+  + "after 1830 or before 1900, with years from 1000 to 9999"
 
 // Returns why the file is refused, or "" if it's accepted.
 fn refusal(file: [u8]) -> Text {
@@ -57,9 +61,8 @@ test "a bad row is refused with its line" {
   expect refusal(start + "B,,1000000000,1") == `line 4: section "B" has over a billion stones`
   expect refusal(start + "B,,\"1,1") == "line 4: a quote isn't closed"
 
-  year = each("0", "10000", "c. 1790", "1790-1800")
-  expect refusal(start + "B,{year},1,1")
-    == "line 4: the year must be blank or from 1000 to 9999, not \"{year}\""
+  year = each("0", "10000", "c. 1790", "1800-1790")
+  expect refusal(start + "B,{year},1,1") == "line 4: {year_rule}, not \"{year}\""
 
   count = each("-1", "2.5", "few", "1000000001", "99999999999999999999")
   expect refusal(start + "B,,1,{count}")
@@ -72,9 +75,53 @@ test "a year of four digits is read as written, and no shorter one is completed"
     if year > 0 and "{year}".size == 4 {
       expect parse(file).sections[1].date == Date.in_year(Year(year))
     } else {
-      expect refusal(file) == "line 3: the year must be blank or from 1000 to 9999, not \"{year}\""
+      expect refusal(file) == "line 3: {year_rule}, not \"{year}\""
     }
   }
+}
+
+fn date_in(cell: Str) -> Date { parse("section,year,Urn\nA,{cell},1").sections[0].date }
+
+test "spans and bounds are read in any case, with either dash and any spaces" {
+  expect date_in(each("1790-1815", "1790–1815", " 1790  - 1815", "1790\u{a0}– 1815", "1790 -1815"))
+    == Date { first: 1790, last: 1815 }
+  expect date_in(each("after 1830", "AFTER  1830", " After\t1830 ")) == Date { first: 1830 }
+  expect date_in(each("before 1900", "BEFORE  1900", "beFore 1900")) == Date { last: 1900 }
+  expect date_in(each("1800-1800", "+1800", "01800")) == Date { first: 1800, last: 1800 }
+}
+
+test "a date in any other form is refused with its line" {
+  cell = each(
+    "1790-95",
+    "1815-1790",
+    "1791-1790",
+    "c. 1800",
+    "1790s",
+    "1790-",
+    "-1790",
+    "-",
+    "1790--1815",
+    "1790-1800-1815",
+    "1790—1815",
+    "1790 1815",
+    "1790 to 1815",
+    "1790-+1815",
+    "01790-1815",
+    "0999-1815",
+    "1790-10000",
+    "1790-05-01",
+    "after",
+    "after1830",
+    "after 999",
+    "after +1830",
+    "after 1790-1815",
+    "after 1790 before 1815",
+    "before 10000",
+    "before -1900",
+    "1900 before",
+  )
+  expect refusal("section,year,Urn\nA,1700-1750,1\nB,{cell},1")
+    == "line 3: {year_rule}, not \"{cell}\""
 }
 
 test "a damaged file is read or refused, without a panic" (position: u8, new_byte: u8?) {
@@ -100,12 +147,12 @@ table Mark  | separator: Str {
 }
 
 type Third = Int where 0 <= it < max_stones / 3
-data Entry { name: Oddity, year: Year?, counts: [Third; 3] }
+data Entry { name: Oddity, date: Date, counts: [Third; 3] }
 type Entries = List<Entry> where 1 <= it.size <= 30
 
 fn quoted(cell: Str) -> Text { "\"" + cell.replace("\"", "\"\"") + "\"" }
 
-test "every section is read with its own year and counts, however the file is arranged" (
+test "every section is read with its own date and counts, however the file is arranged" (
   entries: Entries,
   mark: Mark,
   seed: u8,
@@ -118,15 +165,11 @@ test "every section is read with its own year and counts, however the file is ar
   for number, entry in entries {
     name = "{number.zero_pad(2)} {entry.name.words}"
     counts = [entry.counts[0], entry.counts[1], entry.counts[2] + 1]
-    sections.push(Section {
-      name,
-      date: Date { first: entry.year, last: entry.year },
-      counts: styles.map(style => counts[style]),
-    })
+    sections.push(Section { name, date: entry.date, counts: styles.map(style => counts[style]) })
 
     rows.push(
       counts.map(count => if count == 0 { "" } else { "{count}" })
-        + [quoted(name), entry.year.map(year => "{year}") else ""]
+        + [quoted(name), entry.date.text()]
     )
   }
 
