@@ -39,7 +39,11 @@ pub fn share_of_resamples(times: Size, chart: Chart) -> Text {
 fn direction_note(chart: Chart) -> Text {
   claim if chart.direction is :unknown {
     result
-      == "Direction unknown: without two different known dates, the order can be read from either end."
+      == if has_different_dates(chart.rows) {
+        "Direction unknown: the known dates all overlap, so the order can be read from either end."
+      } else {
+        "Direction unknown: without two different known dates, the order can be read from either end."
+      }
   }
 
   claim result.starts_with("The known dates put the older sections at the top, but only weakly")
@@ -48,6 +52,8 @@ fn direction_note(chart: Chart) -> Text {
 
   Settings { resamples, tolerance, .. } = chart.settings
   match chart.direction {
+    :unknown if has_different_dates(chart.rows) =>
+      "Direction unknown: the known dates all overlap, so the order can be read from either end."
     :unknown =>
       "Direction unknown: without two different known dates, the order can be read from either end."
     :oldest_first if doubt.is_over(tolerance, chart.backward_trials, resamples) => {
@@ -56,6 +62,11 @@ fn direction_note(chart: Chart) -> Text {
     }
     :oldest_first => "The known dates put the older sections at the top. Rows show order, and not equal steps of time."
   }
+}
+
+fn has_different_dates(rows: [Row]) -> Bool {
+  known = rows.map(row => row.section.date).filter(date => date != undated)
+  known.any(date => date != known[0])
 }
 
 fn bracket_note(chart: Chart) -> Text {

@@ -18,6 +18,25 @@ test "the warning needs more upside-down resamples than the tolerance" {
     == "The known dates put the older sections at the top. Rows show order, and not equal steps of time."
 }
 
+fn note_on_dates(one: Str, other: Str) -> Text {
+  counted = survey.parse("section,year,Urn,Skull\nA,,10,90\nB,{one},50,50\nC,{other},90,10")
+  notes(chart.arrange(counted, Settings { seed: 1, resamples: 1, tolerance: 5 }))[0]
+}
+
+test "different dates that give no direction are said to overlap" {
+  (one, other) =
+    each(("1750-1790", "1790"), ("after 1700", "after 1800"), ("before 1790", "after 1790"))
+  expect note_on_dates(one, other)
+    == "Direction unknown: the known dates all overlap, so the order can be read from either end."
+}
+
+test "one date isn't said to overlap itself, however it's written" {
+  (one, other) =
+    each(("", ""), ("", "after 1800"), ("1800", "1800-1800"), ("1700-1800", "1700 – 1800"))
+  expect note_on_dates(one, other)
+    == "Direction unknown: without two different known dates, the order can be read from either end."
+}
+
 test "a share of the resamples is rounded up" {
   counted = survey.parse("section,year,Urn\nA,,1")
   arranged = chart.arrange(counted, Settings { seed: 1, resamples: 300, tolerance: 5 })
