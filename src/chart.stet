@@ -1,7 +1,8 @@
 // Works out all that the chart says. Where it goes on the page is left to picture.stet.
 import random
-import ./dates { fix_direction, is_later, is_wholly_earlier }
+import ./dates { Date, fix_direction, is_later, is_wholly_earlier }
 import ./doubt { Bracket, Percent, Trial, covers_every_change, is_earned }
+import ./estimates { estimate, is_earliest, is_latest }
 import ./percent { are_fair, percentages }
 import ./search { is_order }
 import ./spindles { Share, Shares, is_outline, is_share }
@@ -27,6 +28,7 @@ pub type Chart {
   pub readonly columns: List<Column>,
   pub readonly direction: Direction,
   pub readonly brackets: List<Bracket>,
+  pub readonly estimates: List<Date>,  // each row's earliest and latest years
   pub readonly backward_trials: Size,  // how many resamples came out upside down
   pub readonly settings: Settings,
   trials: ProofOnly<List<Trial>>,
@@ -63,6 +65,23 @@ pub type Chart {
       and not is_wholly_earlier(@rows[bracket.first].section.date, @rows[bracket.last].section.date)
   }
   claim @backward_trials == @trials.count(trial => trial.runs_backward())
+  // Estimates come from the known dates. Without a direction, a section has only its own.
+  claim @estimates.size == @rows.size
+  claim every at, years in @estimates {
+    if @direction is :unknown {
+      years == dates_of(@rows)[at]
+    } else {
+      is_earliest(years.first, at, dates_of(@rows), @brackets)
+        and is_latest(years.last, at, dates_of(@rows), @brackets)
+    }
+  }
+  // No estimate goes outside its section's own date.
+  claim every at, row in @rows { is_within(@estimates[at], row.section.date) }
+
+spec fn is_within(inner: Date, outer: Date) -> Bool {
+  (if outer.first is some(bound) { inner.first is some(year) and bound <= year })
+    and if outer.last is some(bound) { inner.last is some(year) and year <= bound }
+}
 
 pub spec fn is_drawn_from(column: Column, rows: [Row]) -> Bool {
   column.bars.size == rows.size
@@ -105,11 +124,13 @@ pub fn arrange(survey: Survey, settings: Settings) -> Chart {
 
   backward_trials = trials.count(trial => trial.runs_backward())
   columns = columns_of(survey, shares, order)
+  estimates = estimates_of(dates_of(rows), direction, brackets)
   Chart {
     rows,
     columns,
     direction,
     brackets,
+    estimates,
     backward_trials,
     settings,
     trials: proof_only(trials),
@@ -117,6 +138,15 @@ pub fn arrange(survey: Survey, settings: Settings) -> Chart {
 }
 
 fn row_of(section: Section) -> Row { Row { section, percents: percentages(section.counts) } }
+
+fn dates_of(rows: [Row]) -> List<Date> { rows.map(row => row.section.date) }
+
+fn estimates_of(own: [Date], direction: Direction, brackets: [Bracket]) -> List<Date> {
+  match direction {
+    :unknown => copy own
+    :oldest_first => List.filled_by(own.size, row => estimate(row, own, brackets))
+  }
+}
 
 // The styles go in the order that they flourish, so that the spindles step across the page.
 fn columns_of(survey: Survey, shares: Shares, order: [Size]) -> List<Column> {

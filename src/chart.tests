@@ -25,6 +25,15 @@ test "with fewer than two different years, the direction is unknown and goes by 
   expect chart.names() == "B A D C"
 }
 
+test "sections get estimates from the dates around them, but only with a direction" {
+  (late, expected) = each(
+    ("after 1801", "before 1800,1750-1800,after 1750,after 1801"),
+    ("after 1800", "after 1800,,1750-1800,"),
+  )
+  chart = chart_of("A,,5,,5,90\nB,{late},90,,0,10\nC,,0,,90,10\nD,1750-1800,0,,50,50")
+  expect chart.estimates.map(years => years.text()).join(",") == expected
+}
+
 test "the order of the file's rows doesn't matter, even where the counts tie" {
   seed = each(1..5)
   expect chart_of("A,,1,,,\nB,,,1,,\nC,,,,1,", seed).names()

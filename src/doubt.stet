@@ -154,3 +154,27 @@ fn longest_bracket(trials: [Trial], first: Size, rows: Size, tolerance: Percent)
 
   none
 }
+
+pub spec fn share_bracket(one: Int, other: Int, brackets: [Bracket]) -> Bool {
+  any bracket in brackets {
+    bracket.first <= one <= bracket.last and bracket.first <= other <= bracket.last
+  }
+}
+
+// Returns the first and last rows that a row's brackets reach. If it's in none, both are the row.
+pub fn reach(row: Size, brackets: [Bracket]) -> (Size, Size) {
+  claim result.0 <= row <= result.1
+  claim every other: Int {
+    (result.0 <= other <= result.1) == (other == row or share_bracket(row, other, brackets))
+  }
+
+  var top = row, bottom = row
+  for bracket in brackets {
+    if bracket.first <= row <= bracket.last {
+      top = min(top, bracket.first)
+      bottom = max(bottom, bracket.last)
+    }
+  }
+
+  (top, bottom)
+}

@@ -23,6 +23,12 @@ test "overlapping brackets stay apart, and one inside another is left out" {
   expect spans(trials_of([[0, 3, 2, 1, 4]])) == [(1, 3)]
 }
 
+test "a row reaches as far as its own brackets, and not those that they overlap" {
+  brackets = [(1, 2), (2, 4), (4, 5)].map(((first, last)) => Bracket { first, last, swaps: 1 })
+  expect List.filled_by(7, row => reach(row, brackets))
+    == [(0, 0), (1, 2), (1, 4), (2, 4), (2, 5), (4, 5), (6, 6)]
+}
+
 test "clear counts get no brackets, with or without dates" {
   (early, late) = each(("1700", "1800"), ("", ""), ("1750", "1750"))
   trials = resampled("A,{early},900,100,0\nB,,500,500,0\nC,,100,800,100\nD,{late},0,300,700")
