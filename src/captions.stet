@@ -19,6 +19,12 @@ pub fn notes(chart: Chart) -> List<Text> {
     "Each bar is a style's share of a section's stones. Where a bar falls short of its pale spindle, the style dips instead of simply rising and fading.",
     bracket_note(chart),
   ]
+  if has_estimates(chart) {
+    notes.push(
+      "An estimate, in italics, is not a known date. It follows from the section's own date, if it has one, and those of the sections above and below it that share no bracket with it."
+    )
+  }
+
   if chart.rows.any(has_few_stones) {
     notes.push(
       "{few_stones_mark} Fewer than {few_stones} stones. Resampling so few can understate the doubt about a section's place."
@@ -26,6 +32,16 @@ pub fn notes(chart: Chart) -> List<Text> {
   }
 
   notes
+}
+
+// A row's estimate is blank unless it says more than the section's own date.
+pub fn estimate(chart: Chart, row: Size) -> Text {
+  years = chart.estimates[row]
+  if years == chart.rows[row].section.date { "" } else { years.text() }
+}
+
+pub fn has_estimates(chart: Chart) -> Bool {
+  chart.estimates != chart.rows.map(row => row.section.date)
 }
 
 // A resample only has the styles that were found, so a section of one stone never changes at all.

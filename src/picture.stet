@@ -8,6 +8,7 @@ import ./spindles { Share }
 import ./svg { number, point, text_width }
 
 const stylesheet: Html = embed "style.html"
+const estimates_heading = "Estimate"
 const brackets_heading = "Unsettled"
 
 // These have to agree with the stylesheet.
@@ -31,6 +32,7 @@ const narrowest_page = 640.0
 type Layout {
   names: F64,
   years: F64,
+  estimates: F64?,  // none if the chart has no such column
   slots: List<Slot>,
   stones_end: F64,
   lanes: List<Size>,  // for each bracket, counting outward from the table
@@ -51,6 +53,7 @@ pub fn draw(chart: Chart, title: Str) -> Text {
   ]
   if chart.direction is :oldest_first { parts.push(draw_time_arrow(layout)) }
   for at, row in chart.rows { parts.push(draw_row(row, at, layout)) }
+  parts.push(draw_estimates(chart, layout))
   for at, column in chart.columns { parts.push(draw_column(column, at, chart.rows, layout)) }
   parts.push(draw_brackets(chart, layout))
 
@@ -88,7 +91,14 @@ fn lay_out(chart: Chart, title: Str) -> Layout {
   years = names + widest(chart.rows.map(row => row.section.name) + ["Section"], body_size) + gutter
   years_width = widest(chart.rows.map(row => row.section.date.text()) + ["9999"], body_size)
 
-  var x = years + years_width + gutter, slots = List<Slot>(), heading_lines = 1
+  var x = years + years_width + gutter, estimates: F64? = none
+  if captions.has_estimates(chart) {
+    estimates = x
+    cells = List.filled_by(chart.rows.size, row => captions.estimate(chart, row))
+    x += widest(cells + [estimates_heading], body_size) + gutter
+  }
+
+  var slots = List<Slot>(), heading_lines = 1
   for column in chart.columns {
     peak = column.bars.max() else panic("a chart has at least one row")
     room = max(bar_width(peak), narrowest_column)
@@ -113,6 +123,7 @@ fn lay_out(chart: Chart, title: Str) -> Layout {
   Layout {
     names,
     years,
+    estimates,
     slots,
     stones_end,
     lanes,
@@ -196,6 +207,19 @@ fn draw_row(row: Row, at: Size, layout: Layout) -> Html {
   parts.push(svg.text("stones right", layout.stones_end, baseline, stone_count(row)))
   if captions.has_few_stones(row) {
     parts.push(svg.text("few", layout.stones_end + 2.0, baseline, captions.few_stones_mark))
+  }
+
+  Html.join(parts)
+}
+
+fn draw_estimates(chart: Chart, layout: Layout) -> Html {
+  x = layout.estimates else return ""
+  var parts: List<Html> = [svg.text("heading", x, layout.heading_baseline(), estimates_heading)]
+  for row in 0..chart.rows.size {
+    cell = captions.estimate(chart, row)
+    if not cell.is_empty() {
+      parts.push(svg.text("inferred", x, layout.baseline(row), cell))
+    }
   }
 
   Html.join(parts)

@@ -213,7 +213,46 @@ test "the Year column is as wide as its dates" {
   drawing = drawing_of("section,year,Urn\nA,{each("1700", "1700 – 1800", "BEFORE 1750")},1")
   ([year], [bar]) =
     (elements(drawing, "year"), elements(drawing, "bar")) else panic("there's one of each")
-  expect length(year, "x") + text_width(content(year), body_size) + gutter < length(bar, "x")
+  expect right_end(year) + gutter < length(bar, "x")
+}
+
+test "an estimate stands in its own column, where it says more than the known date" (
+  tallies: Tallies,
+) {
+  arranged =
+    chart.arrange(survey.parse(file_of(tallies)), Settings { seed: 1, resamples: 20, tolerance: 5 })
+  drawing = draw(arranged, "Title")
+  labels = elements(drawing, "section").sorted_by(label => length(label, "y"))
+  for row, label in labels {
+    (known, years) = (beside(drawing, label, "year").join(""), arranged.estimates[row].text())
+    expect beside(drawing, label, "inferred").join("|") == if years == known { "" } else { years }
+  }
+
+  cells = elements(drawing, "inferred")
+  if cells.is_empty() {
+    expect not drawing.lower_ascii().contains("estimate")
+    return
+  }
+
+  expect elements(drawing, "note").any(line => content(line).starts_with("An estimate, in italics"))
+  [heading] = elements(drawing, "heading").filter(each => content(each) == "Estimate")
+    else panic("the column has one heading")
+  for cell in cells {
+    expect length(cell, "x") == length(heading, "x")
+    expect elements(drawing, "year").all(year => right_end(year) < length(cell, "x"))
+    expect elements(drawing, "bar").all(bar => right_end(cell) < length(bar, "x"))
+  }
+}
+
+fn right_end(label: Str) -> F64 { length(label, "x") + text_width(content(label), body_size) }
+
+test "estimates take the forms of dates, in italics where a known date is bold" {
+  drawing = drawing_of(
+    "section,year,Urn,Skull\nA,,0,900\nB,1722,200,700\nC,,500,400\nD,1838,700,200\nE,,900,0"
+  )
+  expect elements(drawing, "inferred").map(content) == ["before 1722", "1722-1838", "after 1838"]
+  expect drawing.contains(".year \{ font-weight: bold;")
+    and drawing.contains(".inferred \{ font-style: italic;")
 }
 
 test "a rare style shows, and an absent one doesn't" {

@@ -8,6 +8,7 @@ text { font: 13px Helvetica, Arial, sans-serif; fill: #2e2b27; }
 .heading { font-size: 12px; font-weight: bold; fill: #625c52; }
 .style { font-size: 12px; font-weight: bold; text-anchor: middle; fill: currentColor; }
 .year { font-weight: bold; }
+.inferred { font-style: italic; fill: #625c52; }
 .right { text-anchor: end; }
 .spindle { fill: currentColor; fill-opacity: 0.2; }
 .spine { stroke: currentColor; stroke-opacity: 0.25; }
