@@ -1,7 +1,6 @@
 // The sentences on the chart.
 import ./chart { Chart, Row, Settings }
 import ./dates { undated }
-import ./doubt
 
 const few_stones = 20
 pub const few_stones_mark = "*"
@@ -66,13 +65,12 @@ fn direction_note(chart: Chart) -> Text {
     == (chart.direction is :oldest_first
       and chart.backward_trials * 100 > chart.settings.tolerance * chart.settings.resamples)
 
-  Settings { resamples, tolerance, .. } = chart.settings
   match chart.direction {
     :unknown if has_different_dates(chart.rows) =>
       "Direction unknown: the known dates all overlap, so the order can be read from either end."
     :unknown =>
       "Direction unknown: without two different known dates, the order can be read from either end."
-    :oldest_first if doubt.is_over(tolerance, chart.backward_trials, resamples) => {
+    :oldest_first if chart.is_often_backward() => {
       share = share_of_resamples(chart.backward_trials, chart)
       "The known dates put the older sections at the top, but only weakly: {share} of the resamples came out the other way up."
     }

@@ -137,6 +137,11 @@ pub fn arrange(survey: Survey, settings: Settings) -> Chart {
   }
 }
 
+// With a direction, this means that the dates only fix it weakly.
+pub fn Chart.is_often_backward(self) -> Bool {
+  doubt.is_over(@settings.tolerance, @backward_trials, @settings.resamples)
+}
+
 fn row_of(section: Section) -> Row { Row { section, percents: percentages(section.counts) } }
 
 fn dates_of(rows: [Row]) -> List<Date> { rows.map(row => row.section.date) }

@@ -10,7 +10,7 @@ fn drawing_of(file: Str) -> Text {
 }
 
 // Returns the elements that have this class. Each is on a line of its own.
-fn elements(drawing: Str, class: Str) -> List<Str> {
+pub fn elements(drawing: Str, class: Str) -> List<Str> {
   drawing.lines()
     .filter(line => attribute(line, "class") is some(names) and names.words().has(class))
 }
@@ -20,17 +20,17 @@ fn attribute(element: Str, name: Str) -> Str? {
   rest.cut('\'').0
 }
 
-fn length(element: Str, name: Str) -> F64 {
+pub fn length(element: Str, name: Str) -> F64 {
   attribute(element, name)?.to_float() else panic("the element has that length")
 }
 
-fn content(element: Str) -> Str {
+pub fn content(element: Str) -> Str {
   rest = element.cut('>').1 else panic("the element has content")
   rest.cut('<').0
 }
 
 // Returns the texts of this class that are level with `label`, from left to right.
-fn beside(drawing: Str, label: Str, class: Str) -> List<Str> {
+pub fn beside(drawing: Str, label: Str, class: Str) -> List<Str> {
   level = elements(drawing, class).filter(element => length(element, "y") == length(label, "y"))
   level.sorted_by(element => length(element, "x")).map(content)
 }
@@ -48,11 +48,11 @@ table Dating  | cell: Str     | first: Int | last: Int {
   upper_bound | "before 1749" | 0          | 1749
 }
 
-data Tally { date: Dating, skulls: Few, cherubs: Few, urns: u16 }
-type Tallies = List<Tally> where 1 <= it.size <= 8
+pub data Tally { date: Dating, skulls: Few, cherubs: Few, urns: u16 }
+pub type Tallies = List<Tally> where 1 <= it.size <= 8
 
 // The sections are named by number.
-fn file_of(tallies: [Tally]) -> Text {
+pub fn file_of(tallies: [Tally]) -> Text {
   var file = "section,year,Skull,Cherub,Urn\n"
   for at, tally in tallies {
     file.add("{at},{tally.date.cell},{tally.skulls},{tally.cherubs},{Int(tally.urns) + 1}\n")
@@ -89,7 +89,7 @@ test "what's printed keeps the rules" (tallies: Tallies) {
 fn is_near(one: F64, other: F64) -> Bool { (one - other).abs() < 0.02 }
 
 // True if a label's baseline lies between these heights.
-fn is_level(label: Str, top: F64, bottom: F64) -> Bool { top < length(label, "y") < bottom }
+pub fn is_level(label: Str, top: F64, bottom: F64) -> Bool { top < length(label, "y") < bottom }
 
 fn figure(label: Str) -> F64 {
   content(label).strip_suffix("%")?.to_float() else panic("the label is a percentage")
@@ -104,7 +104,7 @@ fn nearest(headings: [Str], label: Str) -> Str {
 const commands = ascii_set("MCHVZ")
 
 // Returns a path's upright strokes, each as its x, its top and its bottom.
-fn uprights(path: Str) -> List<(F64, F64, F64)> {
+pub fn uprights(path: Str) -> List<(F64, F64, F64)> {
   steps = attribute(path, "d") else panic("a path has steps")
   var strokes = List<(F64, F64, F64)>(), x = 0.0, y = 0.0
   for step in steps.words() {
