@@ -4,34 +4,46 @@ import io
 import system
 import ./chart
 import ./doubt
+import ./listing
 import ./picture
 import ./survey
 
 // Orders cemetery sections by the rise and fall of their gravestone styles.
 data Options {
   file: cli.FileOrDash,  // a CSV file with the columns section, year and one for each style, or -
-  out: cli.File?,  // save the SVG here instead of printing it
+  out: cli.File?,  // save the chart or the table here instead of printing it
+  is_table: Bool,  // give a CSV table of each section's place and years instead of the SVG chart
   title: Text = "Gravestone styles in order",  // the chart's heading
   seed: Int = 1,  // the same seed gives the same chart
   resamples: chart.Resamples = 200,  // how many times to redraw the stones and order them again
   tolerance: doubt.Percent = 5,  // bracket sections that trade places in over this percent of those
 }
 
-Options is cli.Cli { file as "FILE", out as "-o --out" }
+Options is cli.Cli { file as "FILE", out as "-o --out", is_table as "--table" }
 
 type Failure = unreadable(io.Error) | mistake(survey.Mistake) | out_is_taken | unwritten(io.Error)
 
-// Saving the chart is the only write, and it's only made where `may_replace` allowed it.
+// Saving the chart or the table is the only write, and it's only made where `may_replace` allowed
+// it.
 claim never uses files except [files.read, io.save_or_print]
 
 claim before io.save_or_print(out, _) {
-  if out is some(path) { last may_replace(path) returned true }
+  if out is some(path) {
+    if listing.write called {
+      last may_replace(path, true) returned true
+    } else {
+      last may_replace(path, false) returned true
+    }
+  }
 }
 
-// Totals are never drawn as a section or a style.
-claim before picture.draw(drawn, _) {
-  (every row in drawn.rows { not survey.is_total(row.section.name) })
-    and every column in drawn.columns { not survey.is_total(column.name) }
+// Totals are never drawn or listed as a section or a style.
+claim before picture.draw(drawn, _) { has_no_totals(drawn) }
+claim before listing.write(listed) { has_no_totals(listed) }
+
+spec fn has_no_totals(arranged: chart.Chart) -> Bool {
+  (every row in arranged.rows { not survey.is_total(row.section.name) })
+    and every column in arranged.columns { not survey.is_total(column.name) }
 }
 
 fn main() -> u8 {
@@ -40,7 +52,10 @@ fn main() -> u8 {
     return match failure {
       :mistake(mistake) => io.report(1, "seriate: {system.unquoted_line(mistake.message)}")
       :unreadable(e) => io.report(2, "seriate: {e}")
+      :out_is_taken if options.is_table =>
+        io.report(2, "seriate: --out would overwrite a file that isn't empty")
       :out_is_taken => io.report(2, "seriate: --out would overwrite a file that isn't a chart")
+      :unwritten(e) if options.is_table => io.report(3, "seriate: the table wasn't written: {e}")
       :unwritten(e) => io.report(3, "seriate: the chart wasn't written: {e}")
     }
   }
@@ -54,25 +69,31 @@ fn run(options: Options) {
 
   out = options.out?.path()
   if out is some(path) {
-    is_free = may_replace(path) catch e { fail Failure.unwritten(e) }
+    is_free = may_replace(path, options.is_table) catch e { fail Failure.unwritten(e) }
     if not is_free { fail Failure.out_is_taken }
   }
 
   Options { seed, resamples, tolerance, .. } = options
   arranged = chart.arrange(counted, chart.Settings { seed, resamples, tolerance })
-  drawing = picture.draw(arranged, options.title)
-  io.save_or_print(out, add => add(drawing)) catch e { fail Failure.unwritten(e) }
+  text = if options.is_table {
+    listing.write(arranged)
+  } else {
+    picture.draw(arranged, options.title)
+  }
+
+  io.save_or_print(out, add => add(text)) catch e { fail Failure.unwritten(e) }
 }
 
 // The counts may have come through standard input, converted on the way from a file of any format.
-// So the only contents that are safe to replace are an earlier chart's.
-fn may_replace(path: Path) -> Bool {
+// And staff add notes to tables. So the only contents that are safe to replace are an earlier
+// chart's, and only another chart takes their place.
+fn may_replace(path: Path, is_table: Bool) -> Bool {
   // Only what was seen allows it, and never a failure to look.
   claim if succeeds and result {
     any io.stat(looked_at) returned found {
       looked_at == path
         and if found is some(seen) and seen.kind is :file and seen.size > 0 {
-          any io.read(opened, _) returned contents {
+          not is_table and any io.read(opened, _) returned contents {
             opened == path and picture.is_drawing(contents)
           }
         }
@@ -80,5 +101,5 @@ fn may_replace(path: Path) -> Bool {
   }
 
   stat = io.stat(path) else return true
-  stat.kind is not :file or stat.size == 0 or picture.is_drawing(io.read(path))
+  stat.kind is not :file or stat.size == 0 or (not is_table and picture.is_drawing(io.read(path)))
 }

@@ -12,6 +12,11 @@ const refused = CommandResult {
   stderr: "seriate: --out would overwrite a file that isn't a chart\n",
 }
 
+const table_refused = CommandResult {
+  exit_code: 2,
+  stderr: "seriate: --out would overwrite a file that isn't empty\n",
+}
+
 fn with_tool(scene: fn()) {
   scenarios.run(main, autostart: false, files: [("counts.csv", counts)], scene)
 }
@@ -37,7 +42,7 @@ test "a mistake in the counts exits with 1, and a file that can't be read with 2
 // However the counts come in and the chart would go out, there's the message and nothing else.
 fn expect_mistake(file: Str, message: Str) {
   write_file("c.csv", file)
-  for command in ["c.csv", "-", "c.csv -o chart.svg"] {
+  for command in ["c.csv", "-", "c.csv -o chart.svg", "c.csv --table", "- --table -o chart.svg"] {
     expect run_command(command, input: file)
       == CommandResult { exit_code: 1, stderr: "seriate: {message}\n" }
   }
@@ -279,6 +284,103 @@ test "whatever fails, the saved chart is the old one or the new one" with scenar
   with_tool(() => {
     write_file("chart.svg", run_command("counts.csv --title Earlier").stdout)
     check_all_or_nothing("counts.csv -o chart.svg --resamples 1")
+  })
+}
+
+const spanned = """
+  section,year,Skull,Cherub,Urn
+  Knoll,BEFORE  1750,380,20,0
+  Elm Row,1700 – 1800,240,160,0
+  Chapel Yard,1768-1768,80,280,40
+  East Wall,1760-1850,0,200,200
+  Pine Walk,after 1830,0,80,320
+  New Ground,,0,0,400
+
+  """
+
+const spanned_table = """
+  place,section,stones,known,earliest,latest,unsettled,direction
+  1,Knoll,400,before 1750,,1750,,oldest first
+  2,Elm Row,400,1700-1800,1700,1768,,oldest first
+  3,Chapel Yard,400,1768,1768,1768,,oldest first
+  4,East Wall,400,1760-1850,1768,1850,,oldest first
+  5,Pine Walk,400,after 1830,1830,,,oldest first
+  6,New Ground,400,,1830,,,oldest first
+
+  """
+
+test "--table prints the table instead of the chart, whatever the title" with scenarios {
+  with_tool(() => {
+    write_file("c.csv", spanned)
+    command = each("c.csv --table", "- --table", "--table c.csv --title Hill")
+    expect run_command(command, input: spanned) == CommandResult { stdout: spanned_table }
+  })
+}
+
+test "the table and the chart are worked out alike, with the options that were given"
+    with scenarios {
+  with_tool(() => {
+    doubtful = "section,year,Urn,Skull\nA,,1,9\nB,1750,4,5\nC,after 1751,5,4\nD,,9,1\nE,,9,1"
+    (seed, resamples, tolerance) = (each(-9, 4), each(1, 30), each(0, 60))
+    command = "- --seed {seed} --resamples {resamples} --tolerance {tolerance} --title Hill"
+    arranged = chart.arrange(survey.parse(doubtful), chart.Settings { seed, resamples, tolerance })
+    expect run_command(command, input: doubtful).stdout == picture.draw(arranged, "Hill")
+    expect run_command("{command} --table", input: doubtful).stdout == listing.write(arranged)
+  })
+}
+
+test "--out saves a table in a new file or an empty one" with scenarios {
+  with_tool(() => {
+    if each(false, true) { write_file("t.csv", "") }
+    expect run_command("- --table -o t.csv", input: spanned) == CommandResult {}
+    expect read_file("t.csv") == spanned_table
+    expect run_command("counts.csv --table -o missing/t.csv") == CommandResult {
+      exit_code: 3,
+      stderr: "seriate: the table wasn't written: \"missing/t.csv\": no such file or folder\n",
+    }
+  })
+}
+
+test "a table never replaces a chart" with scenarios {
+  with_tool(() => {
+    write_file("c.csv", spanned)
+    expect run_command("c.csv -o chart.svg") == CommandResult {}
+    expect run_command("c.csv --table -o chart.svg") == table_refused
+    expect read_file("chart.svg") == run_command("c.csv").stdout
+  })
+}
+
+test "a table replaces nothing that isn't empty, even if it can't be read" (kept: Contents)
+    with scenarios {
+  with_tool(() => {
+    write_file("kept", kept)
+    set_mode("kept", each(0o600, 0o200))
+    expect run_command("counts.csv --table -o kept --resamples 1") == table_refused
+    expect read_file_bytes("kept") == kept
+  })
+}
+
+test "--out never replaces a table, with or without notes or a chart beside it" with scenarios {
+  with_tool(() => {
+    write_file("c.csv", spanned)
+    printed = run_command("c.csv").stdout
+    kept = each(
+      spanned_table,
+      spanned_table + "Ask the sexton\n",
+      spanned_table + printed,
+      printed + spanned_table,
+    )
+    write_file("kept", kept)
+    expect run_command("c.csv -o kept") == refused
+    expect run_command("c.csv --table -o kept") == table_refused
+    expect read_file("kept") == kept
+  })
+}
+
+test "whatever fails, a table is saved whole or not at all" with scenarios {
+  with_tool(() => {
+    if each(false, true) { write_file("t.csv", "") }
+    check_all_or_nothing("counts.csv --table -o t.csv --resamples 1")
   })
 }
 
