@@ -63,4 +63,6 @@ None.
   before, between or after them. Any other may hold counts or be a table, so it's refused with exit
   2, which may include a chart that an editor has saved again. One that can't be read to find out
   gives exit 3. Text that was pasted inside a chart isn't noticed.
+- `--out` is looked at before the search, and again just before the save. Only a file that's saved
+  there in the moment after that can be overwritten.
 - The table gives each name as it is, so a spreadsheet may take one that begins with = for a formula.

@@ -68,10 +68,7 @@ fn run(options: Options) {
   counted = survey.parse(input) catch e { fail Failure.mistake(e) }
 
   out = options.out?.path()
-  if out is some(path) {
-    is_free = may_replace(path, options.is_table) catch e { fail Failure.unwritten(e) }
-    if not is_free { fail Failure.out_is_taken }
-  }
+  check_out(out, options.is_table)
 
   Options { seed, resamples, tolerance, .. } = options
   arranged = chart.arrange(counted, chart.Settings { seed, resamples, tolerance })
@@ -81,7 +78,15 @@ fn run(options: Options) {
     picture.draw(arranged, options.title)
   }
 
+  // The search can take minutes, and another run may have saved a table there meanwhile.
+  check_out(out, options.is_table)
   io.save_or_print(out, add => add(text)) catch e { fail Failure.unwritten(e) }
+}
+
+fn check_out(out: Path?, is_table: Bool) {
+  path = out else return
+  is_free = may_replace(path, is_table) catch e { fail Failure.unwritten(e) }
+  if not is_free { fail Failure.out_is_taken }
 }
 
 // The counts may have come through standard input, converted on the way from a file of any format.

@@ -1,5 +1,6 @@
 // These tests run the real main on a simulated machine.
 import file_details
+import sim
 import server/scenarios {
   CommandResult, check_all_or_nothing, main_host, read_file, read_file_bytes, run_command,
   write_file,
@@ -374,6 +375,23 @@ test "--out never replaces a table, with or without notes or a chart beside it" 
     expect run_command("c.csv -o kept") == refused
     expect run_command("c.csv --table -o kept") == table_refused
     expect read_file("kept") == kept
+  })
+}
+
+test "--out spares a table that another run saves during the search" with scenarios {
+  with_tool(() => {
+    (command, expected) = each(("- -o t.csv", refused), ("- --table -o t.csv", table_refused))
+
+    // The first operation is the look at t.csv before the search, so the second comes after it.
+    (slow, quick) = sim.pause_at_file_operation(
+      2,
+      1m,
+      () => run_command(command, input: counts),
+      _ => run_command("- --table -o t.csv", input: spanned),
+    )
+
+    expect quick == CommandResult {} and slow == expected
+    expect read_file("t.csv") == spanned_table
   })
 }
 
