@@ -79,6 +79,14 @@ fn direction_note(chart: Chart) -> Text {
 }
 
 fn has_different_dates(rows: [Row]) -> Bool {
+  claim result == any one in rows {
+    any other in rows {
+      one.section.date != undated
+        and other.section.date != undated
+        and one.section.date != other.section.date
+    }
+  }
+
   known = rows.map(row => row.section.date).filter(date => date != undated)
   known.any(date => date != known[0])
 }

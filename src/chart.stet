@@ -2,7 +2,7 @@
 import random
 import ./dates { Date, fix_direction, is_later, is_wholly_earlier }
 import ./doubt { Bracket, Percent, Trial, covers_every_change, is_earned }
-import ./estimates { estimate, is_earliest, is_latest }
+import ./estimates { estimate, is_earliest, is_in_order, is_latest }
 import ./percent { are_fair, percentages }
 import ./search { is_order }
 import ./spindles { Share, Shares, is_outline, is_share }
@@ -147,6 +147,10 @@ fn row_of(section: Section) -> Row { Row { section, percents: percentages(sectio
 fn dates_of(rows: [Row]) -> List<Date> { rows.map(row => row.section.date) }
 
 fn estimates_of(own: [Date], direction: Direction, brackets: [Bracket]) -> List<Date> {
+  proved require is_in_order(own)
+  claim result.size == own.size
+  claim every at, date in own { is_within(result[at], date) }
+
   match direction {
     :unknown => copy own
     :oldest_first => List.filled_by(own.size, row => estimate(row, own, brackets))
