@@ -58,6 +58,7 @@ fn earliest(row: Size, dates: [Date], brackets: [Bracket]) -> Year? {
   (top, _) = doubt.reach(row, brackets)
   var greatest = dates[row].first
   for above in 0..top {
+    // The year so far is one that a date gave.
     invariant greatest == dates[row].first or any at in 0..above { dates[at].first == greatest }
 
     if dates[above].first is some(year) { greatest = max(year, greatest else year) }
@@ -73,6 +74,7 @@ fn latest(row: Size, dates: [Date], brackets: [Bracket]) -> Year? {
   (_, bottom) = doubt.reach(row, brackets)
   var least = dates[row].last
   for below in bottom + 1..dates.size {
+    // The year so far is one that a date gave.
     invariant least == dates[row].last or any at in bottom + 1..below { dates[at].last == least }
 
     if dates[below].last is some(year) { least = min(year, least else year) }
