@@ -1,4 +1,4 @@
-import ./dates { Date, undated }
+import ./dates { Date, Year, undated }
 import ./survey
 
 fn trials_of(orders: [List<Size>]) -> List<Trial> { orders.map(order => Trial.of(order)) }
@@ -129,6 +129,25 @@ test "a long run of styles that leaves no doubt gets no bracket" {
 
 type Length = Int where 2 <= it <= 4
 type Lengths = List<Length> where 1 <= it.size <= 14
+
+type Slack = Int where 0 <= it <= 20
+
+test "spans and bounds around the true years leave a sure order as it is" (
+  lengths: Lengths,
+  slacks: List<(Slack?, Slack?)>,
+  seed: u8,
+) {
+  var rows = relay(lengths.map(length => Int(length)), [])
+  for at, (before, after) in slacks {
+    row = 7 * at % rows.size
+    rows[row].date = Date {
+      first: before.map(years => Year(1700 + row - years)),
+      last: after.map(years => Year(1700 + row + years)),
+    }
+  }
+
+  expect run_trials(rows, 1, seed) == [Trial { places: List.filled_by(rows.size, row => row) }]
+}
 
 test "where the counts leave no doubt, a resample changes nothing" (
   lengths: Lengths,

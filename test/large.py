@@ -1,5 +1,6 @@
 #!/usr/bin/env python3
 """Runs the built program on a large, noisy cemetery, and reads its chart with a real XML parser."""
+import csv
 import math
 import os
 import random
@@ -74,3 +75,30 @@ for place in range(100):
 printed = run(relay, "--resamples", "8")
 assert [int(label.text) for label in having("section")] == list(range(100)), "the order is folded"
 assert not having("bracket"), "these counts leave no doubt"
+
+
+# The noisy cemetery again, with spans and bounds around the true years of most of its sections.
+rng, spanned, known = random.Random(2), lines[:1], {}
+for place, line in enumerate(lines[1:]):
+    name, _, counts = line.split(",", 2)
+    first, last = 1700 + place - rng.randrange(25), 1700 + place + rng.randrange(25)
+    forms = [(f"{first}-{last}", first, last), (f"after {first}", first, None),
+             (f"before {last}", None, last), ("", None, None)]
+    known[name] = rng.choice(forms)
+    spanned.append(f"{name},{known[name][0]},{counts}")
+table = list(csv.DictReader(run(spanned, "--table", "--resamples", "40").decode().splitlines()))
+printed = run(spanned, "--resamples", "40")
+assert [row["section"] for row in table] == [label.text for label in having("section")]
+
+inferred = []
+for at, row in enumerate(table):
+    assert abs(at - int(row["section"].split()[-1])) <= SECTIONS // 10, row
+    cell, own_first, own_last = known[row["section"]]
+    top, bottom = map(int, row["unsettled"].split(" to ")) if row["unsettled"] else (at + 1, at + 1)
+    first = max(filter(None, [known[each["section"]][1] for each in [row] + table[:top - 1]]), default=None)
+    last = min(filter(None, [known[each["section"]][2] for each in [row] + table[bottom:]]), default=None)
+    assert (row["known"], row["earliest"], row["latest"]) == (cell, str(first or ""), str(last or "")), row
+    if (first, last) != (own_first, own_last):
+        inferred.append(f"before {last}" if not first else f"after {first}" if not last
+                        else f"{first}" if first == last else f"{first}-{last}")
+assert inferred and [label.text for label in having("inferred")] == inferred
