@@ -37,7 +37,7 @@ None.
   have a plus sign or zeros before it. Any dash but a plain one or an en dash is refused.
 - The chart writes a date as the table does, in lower case and with a plain dash.
 - An open end is never filled in with 1000 or 9999. So `after 1830` and `1830-9999` are different
-  dates, and the second is shown as an estimate for a section that has the first.
+  dates, and the second says more.
 - A year's century is never guessed. A slip that's still from 1000 to 9999 isn't noticed.
 - Sections whose dates overlap, or are the same, needn't be neighbors. Their styles place them, and
   undated sections may come between.
@@ -63,6 +63,5 @@ None.
   before, between or after them. Any other may hold counts or be a table, so it's refused with exit
   2, which may include a chart that an editor has saved again. One that can't be read to find out
   gives exit 3. Text that was pasted inside a chart isn't noticed.
-- `--out` is looked at before the search, and again just before the save. Only a file that's saved
-  there in the moment after that can be overwritten.
+- `--out` is looked at before the search, so that a refusal is quick, and again just before the save.
 - The table gives each name as it is, so a spreadsheet may take one that begins with = for a formula.

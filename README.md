@@ -2,7 +2,8 @@
 
 Orders the undated sections of a cemetery by the rise and fall of their gravestone styles, a method
 called seriation, and draws the result as an SVG chart. The dates that survive anchor the order, and
-brackets show where the counts leave it in doubt.
+brackets show where the counts leave it in doubt. From those dates it estimates each section's years,
+which it can also give as a table.
 
 ![The chart of a made-up cemetery](samples/old-hill.svg)
 
@@ -12,13 +13,16 @@ Build it with `stet release -o out/seriate`, and then:
     out/seriate samples/old-hill.csv --title "Old Hill Burying Ground" -o samples/old-hill.svg
 
 The input is a UTF-8 CSV file, or `-` for standard input. It has a column named `section`, one named
-`year`, and every other column counts the stones of one style. A year is from 1000 to 9999, or
-blank if it's unknown. A blank count is 0.
+`year`, and every other column counts the stones of one style. A blank count is 0.
 
     section,year,Death's head,Cherub,Urn and willow
     Founders' Knoll,1722,71,3,
     Elm Row,,17,61,9
-    East Wall,1805,4,38,31
+    East Wall,1790-1815,4,38,31
+
+A year cell is like `1722`, `1790-1815`, `after 1830` or `before 1900`, or blank if nothing is known.
+The section's date lies somewhere in that range, which includes the years named. Each year is from
+1000 to 9999. Words may be in any case, and the dash may be an en dash, with or without spaces.
 
 A section or a style is refused if its whole name is Total, Totals, Subtotal, Grand total or Sum, in
 any case. Remove that row or column, or rename it if it's real. Totals under any other name aren't
@@ -26,14 +30,16 @@ noticed, and are drawn as a section or a style.
 
 | Option | Default | Meaning |
 |-|-|-|
-| `-o`, `--out FILE` | print it | where to save the SVG |
+| `-o`, `--out FILE` | print it | where to save the chart or the table |
+| `--table` | | give a CSV table instead of the chart |
 | `--title TEXT` | Gravestone styles in order | the chart's heading |
-| `--seed N` | 1 | the same counts, options and seed give the same chart |
+| `--seed N` | 1 | the same counts, options and seed give the same result |
 | `--resamples N` | 200 | how many times to redraw the stones and order them again, up to a million |
 | `--tolerance N` | 5 | bracket sections that trade places in over this percent of the resamples |
 
-It exits with 1 for a mistake in the counts, and 3 if the chart can't be written. It exits with 2 for
-a bad option, counts that can't be read, or an `--out` that holds anything but an earlier chart.
+It exits with 1 for a mistake in the counts, and 3 if the chart or the table can't be written. It
+exits with 2 for a bad option, counts that can't be read, or an `--out` that it won't replace. A
+chart only replaces an earlier chart or an empty file, and a table only replaces an empty file.
 
 On four cores, 100 sections of 10 styles take a few seconds, and 300 take about a minute. A thousand
 take many minutes. Fewer resamples are quicker.
@@ -42,48 +48,73 @@ take many minutes. Fewer resamples are quicker.
 - **Bars** are each style's share of a section's stones. The pale spindle behind them is the
   narrowest shape that holds them all and only rises and then fades. The search looks for the order
   that leaves the least of the spindles unfilled. It tries many starts, but may miss the very best.
-- **The arrow** from older to newer appears only if two known years differ. Otherwise the chart says
-  that it can be read from either end.
+- **The arrow** from older to newer appears only if some date is *wholly earlier* than another: its
+  last year is less than the other's first. Otherwise the chart says that it can be read from either
+  end. Where dates overlap, even by one year, the styles decide their order.
 - **Brackets** come from redrawing each section's stones at random, with replacement, and ordering
   the sections again. Two sections that share no bracket kept their order in at least 95% of the
   resamples, by default. A bracket's figure is how often its two end sections traded places, and
   the sections between them may have done so more often or less. Each resample gets a shorter
   search than the chart, and one that misses its best order can widen a bracket.
+- **Estimates** are in italics, where they say more than the section's own date. The earliest year is
+  the greatest first year among its own date and those of the sections above it that share no bracket
+  with it. The latest is the least last year among its own and those below it that share none.
+  Nothing is interpolated, and without the arrow there are no estimates.
+
+**An estimate dates the section as a whole, not each stone. A wrong known date gives wrong
+estimates.**
+
+## Reading the table
+`--table` gives a line for each of the chart's rows, from the top.
+
+    place,section,stones,known,earliest,latest,unsettled,direction
+    4,Chapel Yard,85,1768,1768,1768,4 to 5,oldest first
+    5,Strangers' Corner,12,,1722,1838,4 to 6,oldest first
+
+- `known` is the section's own date. `earliest` and `latest` are its estimate's ends, or its own
+  date's if there's no more to say. Each is blank if it's missing.
+- `unsettled` is the first and last places that the section's brackets reach, or blank.
+- `direction` is `oldest first`, `weak` if the chart would say "only weakly", or `unknown`.
 
 ## What's proved and what's tested
 The proofs begin with the sections as they were read, and end with the chart as it's worked out,
 before it's drawn. For every such chart:
-- A dated section is never above one with an earlier year, and no year is before 1000.
-- The rows are exactly the sections that were read, with their names, years and counts unchanged.
+- No section is above one whose date is wholly earlier, and no year is before 1000.
+- The rows are exactly the sections that were read, with their names, dates and counts unchanged.
 - Each row's percentages total 100, and each is less than one point from its exact share.
 - Each style has one column, with its own name. Its bars are that style's shares of the rows, to a
   millionth, and its spindle is the narrowest that holds them and only rises and then fades.
-- The chart has a direction exactly when two of its rows have different known years.
+- The chart has a direction exactly when some row's date is wholly earlier than another's.
 - It has as many resamples as were asked for. Each puts every section in a row of its own, and keeps
   the dates. That they come from redrawn stones, by the seed and a good search, is only tested.
 - Any two rows that trade places in more of those resamples than the tolerance share a bracket. Each
-  bracket's two ends do trade places that often, and never have two different known years.
+  bracket's two ends do trade places that often, and neither's date is wholly earlier than the other's.
+- Each row's earliest and latest years come from the known dates and the brackets, by the rule above.
+  They never run backward or go outside its own date. Without a direction, they're its own date's.
 - A redrawn section has as many stones as the real one, and no style that the real one lacks.
-- The sentence about direction says that it's unknown if the chart has none. It says "only weakly"
-  exactly when the chart has one, and more resamples than the tolerance were judged upside down.
-  Judging that is only tested, as is turning such a resample over when there's no direction.
+- The sentence about direction says that it's unknown if the chart has none, and that the dates
+  overlap if it also has two different ones. It says "only weakly" exactly when the chart has a
+  direction, and more resamples than the tolerance were judged upside down. The table's word is
+  `unknown` or `weak` in just the same cases. Judging a resample is only tested, as is turning it over
+  when there's no direction.
 
-It's proved that no chart is drawn with a section or a style whose name is known as one for totals.
+It's proved that no chart or table has a section or a style whose name is known as one for totals.
 That those are the five names, however they're spaced or capitalized, is only tested, as is the line
 that the refusal gives.
 
-It's also proved that saving the chart is the program's only write to a file, and that it only
-happens after `--out` was seen to be missing, empty or no ordinary file, or was read and taken for a
-chart. So a file that can't be read is never replaced, unless it's empty. Telling an earlier chart
-from other files is only tested. The check is made once, before the search, so a file that's saved
-under that name during the run is overwritten.
+It's also proved that saving the chart or the table is the program's only write to a file. It only
+happens after `--out` was seen to be missing, empty or no ordinary file, or, for a chart alone, was
+read and taken for a chart. So a file that can't be read is never replaced, unless it's empty. Telling
+an earlier chart from a table or another file is only tested, as is looking again after the search.
+A file that's saved under that name between that last look and the save is overwritten.
 
 Only tested:
-- Reading the CSV file, with generated files in any order of rows and columns, and passing on the
-  command's options.
-- Drawing the SVG. The tests read generated charts back. They check the order, the years and stone
-  counts, that each bar, percentage and spindle stands under its own style, each bracket's rows and
-  figure, the captions, and that no end is called older without a direction.
+- Reading the CSV file and the forms of its dates, with generated files in any order of rows and
+  columns, and passing on the command's options.
+- Drawing the SVG. The tests read generated charts back. They check the order, the dates,
+  estimates and stone counts, that each bar, percentage and spindle stands under its own style, each
+  bracket's rows and figure, the captions, and that no end is called older without a direction.
+- Writing the table, and that it agrees with the chart. Generated ones are read back and compared.
 - Which percentages are rounded up, and the order of the columns.
 - How good the order is. It's compared with trying every order for up to six sections, and with the
   true order of made-up cemeteries of up to 120. Long runs of styles that leave no doubt are tested
@@ -92,7 +123,7 @@ Only tested:
 - That ties are broken evenly, on a few small cemeteries. An equally good order that the search
   seldom reaches can still be picked less often than the others.
 - That the same counts, options and seed give the same chart, on one core or several.
-- That `--out` never leaves half a chart.
+- That `--out` never leaves half a chart or half a table.
 
 Indexes and arithmetic that the compiler can't prove safe are checked at run time, and it isn't
 proved that the search ends.
