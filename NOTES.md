@@ -1,7 +1,9 @@
 # Notes
 
 ## Open questions about the spec
-None.
+- Should `--top` ever turn over a chart that has a direction? The ticket for it makes no exception,
+  but that would put a section above one that's wholly earlier, against rule 1. Leaving the chart as
+  it is would break rule 13. So that `--top` is refused, even if the direction is only weak.
 
 ## Rules that must always hold
 1. No section is above one whose date is wholly earlier, in the chart or any resample, whatever their
@@ -24,6 +26,9 @@ None.
 10. An estimate never runs backward or goes outside the section's own date.
 11. The table and the chart agree, for the same counts, options and seed.
 12. `--out` never replaces a table, and a table never replaces a file that isn't empty.
+13. In a chart or a table that's made with `--top`, the named section is never below the middle.
+14. `--top` only ever turns the whole order over. It never changes a section's neighbors, its
+    percentages, or its brackets and their figures.
 
 ## Other rules
 - The order of the file's rows makes no difference to the chart.
@@ -49,9 +54,12 @@ None.
 - A style that's present always has a visible bar, even if it prints as 0%. One that's absent has no
   bar and no figure.
 - Styles are drawn from left to right in the order that they flourish, and one with no stones is last.
-  One with under a millionth of every section comes just before those, wherever it occurs.
-- Without a direction, the end section whose name sorts first is at the top, and a resample that
-  comes out upside down is turned over before it's compared.
+  One with under a millionth of every section comes just before those, wherever it occurs. Styles
+  that tie keep the file's order, whichever way up the chart is.
+- Without a direction, the end section whose name sorts first is at the top, unless `--top` turns the
+  chart over. A resample that comes out upside down is turned over before it's compared.
+- A `--top` that names no section is refused before the search. One that the dates rule out is only
+  refused after it. Either message has the name as it was typed.
 - With a direction, the chart warns if more resamples than the tolerance come out upside down.
 - Each of the equally good orders that the search finds is as likely to be chosen, so sections that
   the counts can't tell apart are bracketed.
