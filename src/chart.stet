@@ -6,7 +6,7 @@ import ./estimates { estimate, is_earliest, is_in_order, is_latest }
 import ./percent { are_fair, percentages }
 import ./search { is_order }
 import ./spindles { Share, Shares, is_outline, is_share }
-import ./survey { Section, Survey }
+import ./survey { Counts, Section, Survey }
 
 const starts = 140
 
@@ -137,6 +137,35 @@ pub fn arrange(survey: Survey, settings: Settings) -> Chart {
   }
 }
 
+// Returns the chart the way up that leaves `row` no lower than the middle. That's none if it would
+// have to be turned over and has a direction, since later dates would then be above earlier ones.
+pub fn Chart.with_top(self, row: Size) -> Chart? {
+  require row < @rows.size
+
+  (above, below) = (row, @rows.size - 1 - row)
+  if above <= below { return self }
+  if @direction is :unknown { @turned_over() } else { none }
+}
+
+// Nothing is resampled, since the same seed would redraw other stones for rows in another order.
+fn Chart.turned_over(self) -> Chart {
+  rows = @rows.reversed()
+  var columns = @columns.map(column => Column {
+    ..column,
+    bars: column.bars.reversed(),
+    outline: column.outline.reversed(),
+  })
+
+  sort_columns(edit columns, rows.map(row => row.section.counts))
+  Chart {
+    ..self,
+    rows,
+    columns,
+    brackets: doubt.turn_over(@brackets, rows.size),
+    estimates: @estimates.reversed(),
+  }
+}
+
 // With a direction, this means that the dates only fix it weakly.
 pub fn Chart.is_often_backward(self) -> Bool {
   doubt.is_over(@settings.tolerance, @backward_trials, @settings.resamples)
@@ -157,7 +186,6 @@ fn estimates_of(own: [Date], direction: Direction, brackets: [Bracket]) -> List<
   }
 }
 
-// The styles go in the order that they flourish, so that the spindles step across the page.
 fn columns_of(survey: Survey, shares: Shares, order: [Size]) -> List<Column> {
   require shares.by_style.size == survey.styles.size
   claim is_order(result.map(column => column.style), survey.styles.size)
@@ -169,7 +197,6 @@ fn columns_of(survey: Survey, shares: Shares, order: [Size]) -> List<Column> {
       and is_outline(column.outline, column.bars)
   }
 
-  centers = shares.style_centers(order)
   var columns = List<Column>.filled_by(survey.styles.size, style => {
     bars = shares.bars(style, order)
     Column { style, name: survey.styles[style], outline: spindles.outline(bars), bars }
@@ -177,6 +204,16 @@ fn columns_of(survey: Survey, shares: Shares, order: [Size]) -> List<Column> {
 
   // Each style has one column before the sort, and so after it too.
   prove columns.map(column => column.style) == range_list(0, survey.styles.size)
-  columns.sort_by(column => (survey.lacks(column.style), centers[column.style]))
+  sort_columns(edit columns, order.map(number => survey.sections[number].counts))
   columns
+}
+
+// The styles go in the order that they flourish, so that the spindles step across the page. `rows`
+// has each row's counts, from the top down.
+fn sort_columns(edit columns: List<Column>, rows: [Counts]) {
+  centers = Shares.of(rows).style_centers(List.filled_by(rows.size, row => row))
+  columns.sort_by(column => {
+    is_absent = rows.all(counts => counts[column.style] == 0)
+    (is_absent, centers[column.style], column.style)
+  })
 }

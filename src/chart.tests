@@ -69,3 +69,56 @@ test "the seed chooses among the chart's equally good orders" {
   expect Set.of(List.filled_by(30, seed => chart_of(rows, seed).names()))
     == Set.of(["A B C", "A C B", "B A C"])
 }
+
+const undated_run = "A,,5,,5,90\nB,,90,,0,10\nC,,0,,90,10\nD,,0,,50,50"
+
+fn Chart.upside_down(self) -> Chart { @with_top(@rows.size - 1) else panic("it has no direction") }
+
+fn Chart.styles(self) -> Text { @columns.map(column => column.name).join(" ") }
+
+test "a chart is turned over only for a row that's below the middle" {
+  even = chart_of(undated_run)
+  expect even.with_top(each(0, 1))?.names() == "B A D C"
+  expect even.with_top(each(2, 3))?.names() == "C D A B"
+
+  odd = chart_of(undated_run + "\nE,,50,,0,50")
+  expect odd.with_top(2)?.names() == "B E A D C"
+  expect odd.with_top(3)?.names() == "C D A E B"
+}
+
+expect chart_of("Only,,1,,,").with_top(0)?.names() == "Only"
+
+test "a chart with a direction is never turned over" {
+  chart = chart_of("A,,5,,5,90\nB,1820,90,,0,10\nC,,0,,90,10\nD,1750,0,,50,50")
+  expect chart.with_top(each(0, 1))?.names() == "C D A B"
+  expect chart.with_top(each(2, 3)) is none
+}
+
+test "the styles flourish from the new top, and one with no stones is still last" {
+  expect chart_of(undated_run).styles() == "Urn Cherub Skull Obelisk"
+  expect chart_of(undated_run).upside_down().styles() == "Skull Cherub Urn Obelisk"
+}
+
+test "styles that tie keep the file's order, either way up" {
+  chart = chart_of("A,,5,0,5,0\nB,,0,5,0,5")
+  expect chart.styles() == "Urn Skull Obelisk Cherub"
+  expect chart.upside_down().styles() == "Obelisk Cherub Urn Skull"
+}
+
+test "a style too rare to have a share stays just before those with no stones" {
+  expect chart_of("A,,0,1,3000000,0\nB,,0,0,0,5").upside_down().styles()
+    == "Cherub Skull Obelisk Urn"
+}
+
+test "brackets are turned over with their sections, and still come from the top down" {
+  twins = "B,,300,,,100\nC,,296,,,104\nD,,0,,200,200\nE,,0,,202,198\nF,,0,,204,196"
+  chart = chart_of("A,,400,,,\n{twins}\nG,,,,400,\nH,,150,,20,230", each(1..5))
+  turned = chart.upside_down()
+  expect chart.brackets.size > 1 and turned.brackets.size == chart.brackets.size
+  expect turned.brackets.map(bracket => bracket.first).is_sorted()
+  for at, bracket in turned.brackets.reversed() {
+    expect turned.rows[bracket.first] == chart.rows[chart.brackets[at].last]
+    expect turned.rows[bracket.last] == chart.rows[chart.brackets[at].first]
+    expect bracket.swaps == chart.brackets[at].swaps
+  }
+}

@@ -155,6 +155,15 @@ fn longest_bracket(trials: [Trial], first: Size, rows: Size, tolerance: Percent)
   none
 }
 
+// Returns the same brackets on a chart that's turned over, from its new top down.
+pub fn turn_over(brackets: [Bracket], rows: Size) -> List<Bracket> {
+  brackets.reversed().map(bracket => Bracket {
+    first: rows - 1 - bracket.last,
+    last: rows - 1 - bracket.first,
+    swaps: bracket.swaps,
+  })
+}
+
 pub spec fn share_bracket(one: Int, other: Int, brackets: [Bracket]) -> Bool {
   any bracket in brackets {
     bracket.first <= one <= bracket.last and bracket.first <= other <= bracket.last

@@ -19,10 +19,6 @@ pub data Section { name: Text, date: Date, counts: Counts }
 pub data Survey { styles: List<Text>, sections: List<Section> }
   where sections.size > 0 and every section in sections { section.counts.size == styles.size }
 
-pub fn Survey.lacks(self, style: Size) -> Bool {
-  @sections.all(section => section.counts[style] == 0)
-}
-
 // Only the name tells, since real counts can happen to add up.
 pub fn is_total(name: Str) -> Bool { names_of_totals.has(unicode.name_key(tidy(name))) }
 
