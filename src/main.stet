@@ -14,14 +14,23 @@ data Options {
   out: cli.File?,  // save the chart or the table here instead of printing it
   is_table: Bool,  // give a CSV table of each section's place and years instead of the SVG chart
   title: Text = "Gravestone styles in order",  // the chart's heading
+  top: Text?,  // turn the order over if this section is below the middle and the dates allow it
   seed: Int = 1,  // the same seed gives the same chart
   resamples: chart.Resamples = 200,  // how many times to redraw the stones and order them again
   tolerance: doubt.Percent = 5,  // bracket sections that trade places in over this percent of those
 }
 
-Options is cli.Cli { file as "FILE", out as "-o --out", is_table as "--table" }
+Options is cli.Cli {
+  file as "FILE", out as "-o --out", is_table as "--table", top as "--top NAME"
+}
 
-type Failure = unreadable(io.Error) | mistake(survey.Mistake) | out_is_taken | unwritten(io.Error)
+type Failure =
+  | unreadable(io.Error)
+  | mistake(survey.Mistake)
+  | top_is_missing(Text)
+  | top_is_against_dates(Text)
+  | out_is_taken
+  | unwritten(io.Error)
 
 // Saving the chart or the table is the only write, and it's only made where `may_replace` allowed
 // it.
@@ -52,6 +61,11 @@ fn main() -> u8 {
     return match failure {
       :mistake(mistake) => io.report(1, "seriate: {system.unquoted_line(mistake.message)}")
       :unreadable(e) => io.report(2, "seriate: {e}")
+      :top_is_missing(name) => report_top(name, "no section has that name")
+      :top_is_against_dates(name) => report_top(
+        name,
+        "it's below the middle, and the known dates put the older sections at the top",
+      )
       :out_is_taken if options.is_table =>
         io.report(2, "seriate: --out would overwrite a file that isn't empty")
       :out_is_taken => io.report(2, "seriate: --out would overwrite a file that isn't a chart")
@@ -63,15 +77,24 @@ fn main() -> u8 {
   0
 }
 
+fn report_top(name: Str, reason: Str) -> u8 {
+  message = "--top \"{name}\" can't be used: {reason}"
+  io.report(2, "seriate: {system.unquoted_line(message)}")
+}
+
 fn run(options: Options) {
   input = io.reader_or_stdin(options.file.path()).read_all() catch e { fail Failure.unreadable(e) }
   counted = survey.parse(input) catch e { fail Failure.mistake(e) }
+  if options.top is some(name) and not counted.sections.any(section => section.is_named(name)) {
+    fail Failure.top_is_missing(name)
+  }
 
   out = options.out?.path()
   check_out(out, options.is_table)
 
   Options { seed, resamples, tolerance, .. } = options
-  arranged = chart.arrange(counted, chart.Settings { seed, resamples, tolerance })
+  found = chart.arrange(counted, chart.Settings { seed, resamples, tolerance })
+  arranged = if options.top is some(name) { apply_top(found, name) } else { found }
   text = if options.is_table {
     listing.write(arranged)
   } else {
@@ -81,6 +104,12 @@ fn run(options: Options) {
   // The search can take minutes, and another run may have saved a table there meanwhile.
   check_out(out, options.is_table)
   io.save_or_print(out, add => add(text)) catch e { fail Failure.unwritten(e) }
+}
+
+fn apply_top(found: chart.Chart, name: Str) -> chart.Chart {
+  at = found.rows.find_where(row => row.section.is_named(name))
+    else panic("every section has a row")
+  found.with_top(at) else fail Failure.top_is_against_dates(name)
 }
 
 fn check_out(out: Path?, is_table: Bool) {

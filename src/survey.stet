@@ -19,6 +19,11 @@ pub data Section { name: Text, date: Date, counts: Counts }
 pub data Survey { styles: List<Text>, sections: List<Section> }
   where sections.size > 0 and every section in sections { section.counts.size == styles.size }
 
+// It's matched as the sections' names are with each other, so at most one of them has it.
+pub fn Section.is_named(self, name: Str) -> Bool {
+  unicode.name_key(@name) == unicode.name_key(tidy(name))
+}
+
 // Only the name tells, since real counts can happen to add up.
 pub fn is_total(name: Str) -> Bool { names_of_totals.has(unicode.name_key(tidy(name))) }
 
