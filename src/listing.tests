@@ -94,8 +94,13 @@ type Tenths = Int where 0 <= it <= 5
 test "the table says what the chart shows" (tallies: Tallies, tenths: Tenths, seed: u8) {
   // With so few urns, many sections are in doubt.
   file = file_of(tallies.map(tally => Tally { ..tally, urns: tally.urns % 20 }))
-  arranged =
+  found =
     chart.arrange(survey.parse(file), Settings { seed, resamples: 20, tolerance: 10 * tenths })
+  expect_agreement(found)
+  if found.with_top(tallies.size - 1) is some(turned) { expect_agreement(turned) }
+}
+
+fn expect_agreement(arranged: Chart) {
   drawing = picture.draw(arranged, "Title")
   labels = elements(drawing, "section").sorted_by(label => length(label, "y"))
   notes = elements(drawing, "note").map(content).join(" ")

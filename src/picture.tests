@@ -124,8 +124,7 @@ pub fn uprights(path: Str) -> List<(F64, F64, F64)> {
 }
 
 // This goes by where things are on the page, and takes its numbers from the file alone.
-test "each bar, percentage and spindle stands under its own style" (tallies: Tallies) {
-  drawing = drawing_of(file_of(tallies))
+fn expect_own_styles(drawing: Str, tallies: [Tally]) {
   labels = elements(drawing, "section").sorted_by(label => length(label, "y"))
   rows = labels.map(label => {
     tally = tallies[content(label).to_int() else panic("sections are named by number")]
@@ -169,6 +168,10 @@ test "each bar, percentage and spindle stands under its own style" (tallies: Tal
       ) == 1
     }
   }
+}
+
+test "each bar, percentage and spindle stands under its own style" (tallies: Tallies) {
+  expect_own_styles(drawing_of(file_of(tallies)), tallies)
 }
 
 test "no bar runs into another, and every note is on the page in full" (tallies: Tallies) {
@@ -283,7 +286,11 @@ test "each bracket spans its own rows, beside its own figure" (tallies: Tallies,
   file = file_of(tallies.map(tally => Tally { ..tally, urns: tally.urns % 5 }))
   arranged =
     chart.arrange(survey.parse(file), Settings { seed: 1, resamples: 20, tolerance: 5 * tolerance })
-  drawing = draw(arranged, "Title")
+  expect brackets_in(draw(arranged, "Title")) == arranged.brackets
+}
+
+// The chart has to be from 20 resamples.
+fn brackets_in(drawing: Str) -> List<Bracket> {
   labels = elements(drawing, "section").sorted_by(label => length(label, "y"))
 
   var seen = List<Bracket>(), lines = List<(F64, F64, F64)>()
@@ -308,7 +315,56 @@ test "each bracket spans its own rows, beside its own figure" (tallies: Tallies,
     lines.push((x, top, bottom))
   }
 
-  expect seen == arranged.brackets and elements(drawing, "swaps").size == seen.size
+  expect elements(drawing, "swaps").size == seen.size
+  seen
+}
+
+// Returns what each row says, from the top down, with its percentages in order of size.
+fn rows_in(drawing: Str) -> List<Text> {
+  elements(drawing, "section").sorted_by(label => length(label, "y")).map(label => {
+    ["section", "year", "inferred", "percent", "stones", "few"]
+      .map(class => beside(drawing, label, class).sorted().join(" "))
+      .join("|")
+  })
+}
+
+test "a chart that's turned over says the same, from the other end" (
+  drawn: Tallies,
+  tolerance: Few,
+  seed: u8,
+) {
+  // These dates all include 1750, so there's no direction. With so few urns, there's much doubt.
+  tallies = drawn.map(tally => Tally {
+    ..tally,
+    date: if tally.date.first <= 1750 <= tally.date.last { tally.date } else { :unknown },
+    urns: tally.urns % 20,
+  })
+
+  settings = Settings { seed, resamples: 20, tolerance: 5 * tolerance }
+  found = chart.arrange(survey.parse(file_of(tallies)), settings)
+  bottom = tallies.size - 1
+  turned = found.with_top(bottom) else panic("it has no direction")
+  (upright, drawing) = (draw(found, "Title"), draw(turned, "Title"))
+
+  expect rows_in(drawing) == rows_in(upright).reversed()
+  expect brackets_in(drawing).reversed() == brackets_in(upright).map(bracket => Bracket {
+    ..bracket,
+    first: bottom - bracket.last,
+    last: bottom - bracket.first,
+  })
+
+  expect_own_styles(drawing, tallies)
+  for class in ["title", "subtitle", "note", "heading", "arrow"] {
+    expect elements(drawing, class) == elements(upright, class)
+  }
+
+  // Each style is centered no higher than the one to its left, and one with no stones is last.
+  centers = turned.columns.map(column => {
+    moment = List.filled_by(tallies.size, row => row * column.bars[row]).sum()
+    if column.bars.sum() == 0 { 99.0 } else { F64(moment) / F64(column.bars.sum()) }
+  })
+
+  expect every at in 0..2 { centers[at] <= centers[at + 1] }
 }
 
 test "a settled order has no brackets, and says so" {
