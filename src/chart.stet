@@ -1,7 +1,7 @@
 // Works out all that the chart says. Where it goes on the page is left to picture.stet.
 import random
 import ./dates { Date, fix_direction, is_later, is_wholly_earlier }
-import ./doubt { Bracket, Percent, Trial, covers_every_change, is_earned }
+import ./doubt { Bracket, Percent, Trial, are_turned_over, covers_every_change, is_earned }
 import ./estimates { estimate, is_earliest, is_in_order, is_latest }
 import ./percent { are_fair, percentages }
 import ./search { is_order }
@@ -31,7 +31,10 @@ pub type Chart {
   pub readonly estimates: List<Date>,  // each row's earliest and latest years
   pub readonly backward_trials: Size,  // how many resamples came out upside down
   pub readonly settings: Settings,
+  // The trials and the brackets that they gave number the rows as the search found them.
   trials: ProofOnly<List<Trial>>,
+  found_brackets: ProofOnly<List<Bracket>>,
+  is_turned_over: ProofOnly<Bool>,
 }
   // No section is above one whose date is wholly earlier.
   claim every below, lower in @rows {
@@ -54,11 +57,25 @@ pub type Chart {
   claim every row in @rows { row.section.counts.size == @columns.size }
   claim every column in @columns { is_drawn_from(column, @rows) }
   // The doubt comes from resampling these rows, with the settings that the chart names.
-  claim @trials
-    == doubt.run_trials(@rows.map(row => row.section), @settings.resamples, @settings.seed)
+  claim @trials == doubt.run_trials(
+    if @is_turned_over {
+      @rows.reversed().map(row => row.section)
+    } else {
+      @rows.map(row => row.section)
+    },
+    @settings.resamples,
+    @settings.seed,
+  )
   claim @trials.size == @settings.resamples
-  claim covers_every_change(@brackets, @trials, @rows.size, @settings.tolerance)
-  claim every bracket in @brackets { is_earned(bracket, @trials, @rows.size, @settings.tolerance) }
+  claim covers_every_change(@found_brackets, @trials, @rows.size, @settings.tolerance)
+  claim every bracket in @found_brackets {
+    is_earned(bracket, @trials, @rows.size, @settings.tolerance)
+  }
+  claim if @is_turned_over {
+    are_turned_over(@brackets, @found_brackets, @rows.size)
+  } else {
+    @brackets == @found_brackets
+  }
   // A bracket never puts in doubt what the dates of its two ends have settled.
   claim every bracket in @brackets {
     bracket.first < bracket.last < @rows.size
@@ -134,13 +151,33 @@ pub fn arrange(survey: Survey, settings: Settings) -> Chart {
     backward_trials,
     settings,
     trials: proof_only(trials),
+    found_brackets: proof_only(brackets),
+    is_turned_over: proof_only(false),
   }
+}
+
+// It's the same chart from the other end, so each section has the same neighbors, percentages and
+// brackets. The columns' order is left open.
+pub spec fn is_reverse(turned: Chart, chart: Chart) -> Bool {
+  turned.rows == chart.rows.reversed()
+    and turned.estimates == chart.estimates.reversed()
+    and are_turned_over(turned.brackets, chart.brackets, chart.rows.size)
+    and (every column in turned.columns {
+      any before in chart.columns { column.style == before.style and column.name == before.name }
+    })
+    and turned.direction == chart.direction
+    and turned.backward_trials == chart.backward_trials
+    and turned.settings == chart.settings
 }
 
 // Returns the chart the way up that leaves `row` no lower than the middle. That's none if it would
 // have to be turned over and has a direction, since later dates would then be above earlier ones.
 pub fn Chart.with_top(self, row: Size) -> Chart? {
   require row < @rows.size
+  claim (result is none) == (2 * row >= @rows.size and @direction is :oldest_first)
+  claim if result is some(chart) {
+    if 2 * row < @rows.size { identical(chart, self) } else { is_reverse(chart, self) }
+  }
 
   (above, below) = (row, @rows.size - 1 - row)
   if above <= below { return self }
@@ -149,21 +186,35 @@ pub fn Chart.with_top(self, row: Size) -> Chart? {
 
 // Nothing is resampled, since the same seed would redraw other stones for rows in another order.
 fn Chart.turned_over(self) -> Chart {
-  rows = @rows.reversed()
-  var columns = @columns.map(column => Column {
-    ..column,
-    bars: column.bars.reversed(),
-    outline: column.outline.reversed(),
-  })
+  proved require @direction is :unknown
+  claim is_reverse(result, self)
 
+  rows = @rows.reversed()
+  var columns = @columns.map(column => column.turned_over())
+  prove every column in columns { is_drawn_from(column, rows) }
+
+  // Each style still has one column.
+  prove columns.map(column => column.style) == @columns.map(column => column.style)
   sort_columns(edit columns, rows.map(row => row.section.counts))
+  proof permutation_transitive(
+    columns.map(column => column.style),
+    @columns.map(column => column.style),
+    range_list(0, columns.size),
+  )
+
   Chart {
     ..self,
     rows,
     columns,
     brackets: doubt.turn_over(@brackets, rows.size),
     estimates: @estimates.reversed(),
+    is_turned_over: proof_only(not @is_turned_over),
   }
+}
+
+fn Column.turned_over(self) -> Column {
+  bars = @bars.reversed()
+  Column { style: @style, name: @name, outline: spindles.outline(bars), bars }
 }
 
 // With a direction, this means that the dates only fix it weakly.
@@ -211,6 +262,12 @@ fn columns_of(survey: Survey, shares: Shares, order: [Size]) -> List<Column> {
 // The styles go in the order that they flourish, so that the spindles step across the page. `rows`
 // has each row's counts, from the top down.
 fn sort_columns(edit columns: List<Column>, rows: [Counts]) {
+  claim is_permutation(columns, old columns)
+  claim is_permutation(
+    columns.map(column => column.style),
+    (old columns).map(column => column.style),
+  )
+
   centers = Shares.of(rows).style_centers(List.filled_by(rows.size, row => row))
   columns.sort_by(column => {
     is_absent = rows.all(counts => counts[column.style] == 0)

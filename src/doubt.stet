@@ -155,8 +155,20 @@ fn longest_bracket(trials: [Trial], first: Size, rows: Size, tolerance: Percent)
   none
 }
 
+// Each bracket joins the same sections, counted from the other end, and has the same figure.
+pub spec fn are_turned_over(turned: [Bracket], brackets: [Bracket], rows: Int) -> Bool {
+  turned.size == brackets.size and every at, bracket in turned {
+    before = brackets[brackets.size - 1 - at]
+    bracket.first + before.last == rows - 1
+      and bracket.last + before.first == rows - 1
+      and bracket.swaps == before.swaps
+  }
+}
+
 // Returns the same brackets on a chart that's turned over, from its new top down.
 pub fn turn_over(brackets: [Bracket], rows: Size) -> List<Bracket> {
+  claim are_turned_over(result, brackets, rows)
+
   brackets.reversed().map(bracket => Bracket {
     first: rows - 1 - bracket.last,
     last: rows - 1 - bracket.first,

@@ -55,6 +55,17 @@ spec fn has_no_totals(arranged: chart.Chart) -> Bool {
     and every column in arranged.columns { not survey.is_total(column.name) }
 }
 
+// The section that --top names is never below the middle.
+spec fn follows_top(arranged: chart.Chart, top: Text?) -> Bool {
+  if top is some(name) { is_in_upper_half(name, arranged) }
+}
+
+spec fn is_in_upper_half(name: Str, arranged: chart.Chart) -> Bool {
+  any above, row in arranged.rows {
+    row.section.is_named(name) and above <= arranged.rows.size - 1 - above
+  }
+}
+
 fn main() -> u8 {
   options = cli.read<Options>("seriate") catch e { return cli.report(e) }
   run(options) catch failure {
@@ -83,6 +94,22 @@ fn report_top(name: Str, reason: Str) -> u8 {
 }
 
 fn run(options: Options) {
+  claim before picture.draw(drawn, _) { has_no_totals(drawn) and follows_top(drawn, options.top) }
+  claim before listing.write(listed) { has_no_totals(listed) and follows_top(listed, options.top) }
+
+  // --top only ever turns the whole order over.
+  claim before picture.draw(drawn, _) {
+    any chart.arrange(_, _) returned first {
+      identical(drawn, first) or (options.top is not none and chart.is_reverse(drawn, first))
+    }
+  }
+
+  claim before listing.write(listed) {
+    any chart.arrange(_, _) returned first {
+      identical(listed, first) or (options.top is not none and chart.is_reverse(listed, first))
+    }
+  }
+
   input = io.reader_or_stdin(options.file.path()).read_all() catch e { fail Failure.unreadable(e) }
   counted = survey.parse(input) catch e { fail Failure.mistake(e) }
   if options.top is some(name) and not counted.sections.any(section => section.is_named(name)) {
@@ -94,6 +121,7 @@ fn run(options: Options) {
 
   Options { seed, resamples, tolerance, .. } = options
   found = chart.arrange(counted, chart.Settings { seed, resamples, tolerance })
+  prove has_no_totals(found)
   arranged = if options.top is some(name) { apply_top(found, name) } else { found }
   text = if options.is_table {
     listing.write(arranged)
@@ -107,6 +135,10 @@ fn run(options: Options) {
 }
 
 fn apply_top(found: chart.Chart, name: Str) -> chart.Chart {
+  claim if succeeds { is_in_upper_half(name, result) }
+  claim if succeeds { identical(result, found) or chart.is_reverse(result, found) }
+  claim if succeeds and has_no_totals(found) { has_no_totals(result) }
+
   at = found.rows.find_where(row => row.section.is_named(name))
     else panic("every section has a row")
   found.with_top(at) else fail Failure.top_is_against_dates(name)
