@@ -77,6 +77,7 @@ pub fn outline(bars: [Share]) -> List<Share> {
 
   var widths = List<Share>(), widest: Share = 0
   for row, bar in bars {
+    // After this pass, each row's width is the widest bar from the top down to it.
     invariant widths.size == row
     invariant if row == 0 { widest == 0 } else { is_widest(widest, bars, 0, row) }
     invariant every done in 0..row { is_widest(widths[done], bars, 0, done + 1) }
