@@ -102,3 +102,20 @@ for at, row in enumerate(table):
         inferred.append(f"before {last}" if not first else f"after {first}" if not last
                         else f"{first}" if first == last else f"{first}-{last}")
 assert inferred and [label.text for label in having("inferred")] == inferred
+
+
+# The noisy cemetery without its dates, turned over by the first section that's below the middle.
+undated = lines[:1] + [",,".join(line.split(",", 2)[::2]) for line in lines[1:]]
+upright = list(csv.DictReader(run(undated, "--table", "--resamples", "40").decode().splitlines()))
+top = ["--top", upright[SECTIONS // 2]["section"], "--resamples", "40"]
+turned = list(csv.DictReader(run(undated, "--table", *top).decode().splitlines()))
+assert len(turned) == SECTIONS and any(row["unsettled"] for row in turned)
+for at, (row, before) in enumerate(zip(turned, reversed(upright))):
+    ends = [str(SECTIONS + 1 - int(place)) for place in before["unsettled"].split()[::-2]]
+    assert row == {**before, "place": str(at + 1), "unsettled": " to ".join(ends)}, row
+
+printed = run(undated, "--resamples", "40")
+shown = {name: [label.text for label in having(name)] for name in ("section", "style", "swaps")}
+printed = run(undated, *top)
+for name, texts in shown.items():
+    assert [label.text for label in having(name)] == texts[::-1], name
