@@ -33,9 +33,17 @@ noticed, and are drawn as a section or a style.
 | `-o`, `--out FILE` | print it | where to save the chart or the table |
 | `--table` | | give a CSV table instead of the chart |
 | `--title TEXT` | Gravestone styles in order | the chart's heading |
+| `--top NAME` | | turn the order over if this section is below the middle |
 | `--seed N` | 1 | the same counts, options and seed give the same result |
 | `--resamples N` | 200 | how many times to redraw the stones and order them again, up to a million |
 | `--tolerance N` | 5 | bracket sections that trade places in over this percent of the resamples |
+
+`--top` takes a section's name, in any case and with any extra spaces. If that section has more rows
+above it than below it, the chart or the table is turned over, and the styles run in the order that
+they flourish from the new top. Otherwise nothing changes. The section keeps its neighbors, so it
+needn't end up in the first row. `--top` is a bad option if no section has that name. **A chart whose
+dates give it a direction, even a weak one, is never turned over,** since its older sections have to
+stay at the top. There, naming a section that's below the middle is a bad option too.
 
 It exits with 1 for a mistake in the counts, and 3 if the chart or the table can't be written. It
 exits with 2 for a bad option, counts that can't be read, or an `--out` that it won't replace. A
@@ -89,6 +97,7 @@ before it's drawn. For every such chart:
   the dates. That they come from redrawn stones, by the seed and a good search, is only tested.
 - Any two rows that trade places in more of those resamples than the tolerance share a bracket. Each
   bracket's two ends do trade places that often, and neither's date is wholly earlier than the other's.
+  A chart that's turned over keeps the resamples of the order that was found.
 - Each row's earliest and latest years come from the known dates and the brackets, by the rule above.
   They never run backward or go outside its own date. Without a direction, they're its own date's.
 - A redrawn section has as many stones as the real one, and no style that the real one lacks.
@@ -97,6 +106,12 @@ before it's drawn. For every such chart:
   direction, and more resamples than the tolerance were judged upside down. The table's word is
   `unknown` or `weak` in just the same cases. Judging a resample is only tested, as is turning it over
   when there's no direction.
+
+With `--top`, it's proved that a section of that name is never below the middle, and that the chart is
+either the one that was found or its exact reverse, with the same percentages, and brackets that join
+the same sections with the same figures. Once the section's row is found, the chart is turned over
+exactly when that's below the middle and there's no direction, and refused exactly when it's below
+the middle and there is one. Matching the name is only tested, as are the refusals' messages.
 
 It's proved that no chart or table has a section or a style whose name is known as one for totals.
 That those are the five names, however they're spaced or capitalized, is only tested, as is the line
@@ -114,6 +129,7 @@ Only tested:
 - Drawing the SVG. The tests read generated charts back. They check the order, the dates,
   estimates and stone counts, that each bar, percentage and spindle stands under its own style, each
   bracket's rows and figure, the captions, and that no end is called older without a direction.
+  One that's turned over is compared with the same chart the other way up.
 - Writing the table, and that it agrees with the chart. Generated ones are read back and compared.
 - Which percentages are rounded up, and the order of the columns.
 - How good the order is. It's compared with trying every order for up to six sections, and with the
