@@ -86,46 +86,49 @@ estimates.**
 
 ## What's proved and what's tested
 The proofs begin with the sections as they were read, and end with the chart as it's worked out,
-before it's drawn. For every such chart:
+before it's drawn or written as a table. They say what holds if a chart is made. That good counts and
+options aren't refused is only tested.
+
+Proved of every chart:
 - No section is above one whose date is wholly earlier, and no year is before 1000.
 - The rows are exactly the sections that were read, with their names, dates and counts unchanged.
 - Each row's percentages total 100, and each is less than one point from its exact share.
 - Each style has one column, with its own name. Its bars are that style's shares of the rows, to a
   millionth, and its spindle is the narrowest that holds them and only rises and then fades.
-- The chart has a direction exactly when some row's date is wholly earlier than another's.
-- It has as many resamples as were asked for. Each puts every section in a row of its own, and keeps
-  the dates. That they come from redrawn stones, by the seed and a good search, is only tested.
-- Any two rows that trade places in more of those resamples than the tolerance share a bracket. Each
-  bracket's two ends do trade places that often, and neither's date is wholly earlier than the other's.
-  A chart that's turned over keeps the resamples of the order that was found.
-- Each row's earliest and latest years come from the known dates and the brackets, by the rule above.
-  They never run backward or go outside its own date. Without a direction, they're its own date's.
+- The chart has a direction exactly when some row's date is wholly earlier than another's. Otherwise
+  its note says that the direction is unknown, and that the dates overlap if it has two different ones.
+- A direction is called weak exactly when more resamples than the tolerance were judged upside down.
+  The table says `unknown` or `weak` in the same cases as the chart.
+- There are as many resamples as were asked for. Each has every section once, and keeps the dates.
 - A redrawn section has as many stones as the real one, and no style that the real one lacks.
-- The sentence about direction says that it's unknown if the chart has none, and that the dates
-  overlap if it also has two different ones. It says "only weakly" exactly when the chart has a
-  direction, and more resamples than the tolerance were judged upside down. The table's word is
-  `unknown` or `weak` in just the same cases. Judging a resample is only tested, as is turning it over
-  when there's no direction.
+- Any two sections that trade places in more resamples than the tolerance share a bracket. Each
+  bracket's two ends do trade places that often, and neither's date is wholly earlier than the other's.
+- Estimates follow the rule in "Reading the chart". They never run backward or go outside the section's
+  own date. Without a direction, a section has only its own date.
+- No section or style has a name that the program takes for totals.
 
-With `--top`, it's proved that a section of that name is never below the middle, and that the chart is
-either the one that was found or its exact reverse, with the same percentages, and brackets that join
-the same sections with the same figures. Once the section's row is found, the chart is turned over
-exactly when that's below the middle and there's no direction, and refused exactly when it's below
-the middle and there is one. Matching the name is only tested, as are the refusals' messages.
+**It isn't proved that the search finds the best order, for the chart or for a resample.** So a bracket
+can come from the search's misses, and not from doubt in the counts. That's been seen where three or
+more groups of sections share few styles or none (see REVIEWS.md).
 
-It's proved that no chart or table has a section or a style whose name is known as one for totals.
-That those are the five names, however they're spaced or capitalized, is only tested, as is the line
-that the refusal gives.
+Proved of `--top`:
+- The named section is never below the middle.
+- The chart is the one that was found, or its exact reverse. The percentages stay the same, and each
+  bracket joins the same sections and has the same figure.
 
-It's also proved that saving the chart or the table is the program's only write to a file. It only
-happens after `--out` was seen to be missing, empty or no ordinary file, or, for a chart alone, was
-read and taken for a chart. So a file that can't be read is never replaced, unless it's empty. Telling
-an earlier chart from a table or another file is only tested, as is looking again after the search.
-A file that's saved under that name between that last look and the save is overwritten.
+Proved of `--out`:
+- Saving the chart or the table is the program's only write to a file.
+- It first looks at what's there. It only saves if it finds nothing, an empty file, something like a pipe
+  that's no ordinary file, or, when saving a chart, a file that it has read and takes for a chart. So a
+  file that can't be read is never replaced, unless it's empty. But a file that appears between the last
+  look and the save is overwritten.
 
 Only tested:
 - Reading the CSV file and the forms of its dates, with generated files in any order of rows and
   columns, and passing on the command's options.
+- That the five names for totals are recognized in any case and spacing, and what each refusal says.
+- That `--top` matches the right name, changes nothing for a section exactly in the middle, and is only
+  refused for an unknown name or because of the dates.
 - Drawing the SVG. The tests read generated charts back. They check the order, the dates,
   estimates and stone counts, that each bar, percentage and spindle stands under its own style, each
   bracket's rows and figure, the captions, and that no end is called older without a direction.
@@ -133,13 +136,16 @@ Only tested:
 - Writing the table, and that it agrees with the chart. Generated ones are read back and compared.
 - Which percentages are rounded up, and the order of the columns.
 - How good the order is. It's compared with trying every order for up to six sections, and with the
-  true order of made-up cemeteries of up to 120. Long runs of styles that leave no doubt are tested
+  true order of made-up cemeteries of up to 120. One long run of styles that leaves no doubt is tested
   to get no bracket.
-- That the resampling is fair. Redraws, and one pair's swaps, are compared with their exact odds.
+- That resamples come from fairly redrawn stones. Redraws, and one pair's swaps, are compared with
+  their exact odds.
+- Judging whether a resample is upside down, and turning it over if the chart has no direction.
 - That ties are broken evenly, on a few small cemeteries. An equally good order that the search
   seldom reaches can still be picked less often than the others.
 - That the same counts, options and seed give the same chart, on one core or several.
-- That `--out` never leaves half a chart or half a table.
+- That `--out` tells an earlier chart from any other file, looks again after the search, and never
+  leaves half a chart or half a table.
 
 Indexes and arithmetic that the compiler can't prove safe are checked at run time, and it isn't
 proved that the search ends.
