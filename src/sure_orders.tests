@@ -1,0 +1,120 @@
+// Cemeteries whose right order is known, and which are hard for the search.
+import ./chart { Settings }
+import ./listing
+import ./survey
+
+// Returns the table below its header, as the command's default options give it.
+fn table_of(file: Str) -> Text {
+  arranged = chart.arrange(survey.parse(file), Settings { seed: 1, resamples: 200, tolerance: 5 })
+  listing.write(arranged).lines()[1..].join("\n")
+}
+
+test "plain stones that slowly fade put no section in doubt" {
+  file = """
+    section,year,Plain,A,B,C,D,E,F,G,H
+    S01,,900,75,25,,,,,,
+    S02,,860,35,105,,,,,,
+    S03,,820,,135,45,,,,,
+    S04,,780,,55,165,,,,,
+    S05,1740,740,,,195,65,,,,
+    S06,,700,,,75,225,,,,
+    S07,,660,,,,255,85,,,
+    S08,,620,,,,95,285,,,
+    S09,,580,,,,,315,105,,
+    S10,1790,540,,,,,115,345,,
+    S11,,500,,,,,,375,125,
+    S12,,460,,,,,,135,405,
+    S13,,420,,,,,,,435,145
+    S14,,380,,,,,,,155,465
+    """
+  expected = """
+    1,S01,1000,,,1740,,oldest first
+    2,S02,1000,,,1740,,oldest first
+    3,S03,1000,,,1740,,oldest first
+    4,S04,1000,,,1740,,oldest first
+    5,S05,1000,1740,1740,1740,,oldest first
+    6,S06,1000,,1740,1790,,oldest first
+    7,S07,1000,,1740,1790,,oldest first
+    8,S08,1000,,1740,1790,,oldest first
+    9,S09,1000,,1740,1790,,oldest first
+    10,S10,1000,1790,1790,1790,,oldest first
+    11,S11,1000,,1790,,,oldest first
+    12,S12,1000,,1790,,,oldest first
+    13,S13,1000,,1790,,,oldest first
+    14,S14,1000,,1790,,,oldest first
+    """
+  expect table_of(file) == expected
+}
+
+test "plain stones don't turn over the start of a long run of carved styles" {
+  file = """
+    section,year,Plain,A,B,C,D,E,F,G,H,I,J,K,L,M,N,O,P,Q
+    S01,,900,75,25,,,,,,,,,,,,,,,
+    S02,,880,30,90,,,,,,,,,,,,,,,
+    S03,,860,,105,35,,,,,,,,,,,,,,
+    S04,,840,,40,120,,,,,,,,,,,,,,
+    S05,,820,,,135,45,,,,,,,,,,,,,
+    S06,,800,,,50,150,,,,,,,,,,,,,
+    S07,,780,,,,165,55,,,,,,,,,,,,
+    S08,,760,,,,60,180,,,,,,,,,,,,
+    S09,,740,,,,,195,65,,,,,,,,,,,
+    S10,,720,,,,,70,210,,,,,,,,,,,
+    S11,1800,700,,,,,,225,75,,,,,,,,,,
+    S12,,680,,,,,,80,240,,,,,,,,,,
+    S13,,660,,,,,,,255,85,,,,,,,,,
+    S14,,640,,,,,,,90,270,,,,,,,,,
+    S15,,620,,,,,,,,285,95,,,,,,,,
+    S16,,600,,,,,,,,100,300,,,,,,,,
+    S17,,580,,,,,,,,,315,105,,,,,,,
+    S18,,560,,,,,,,,,110,330,,,,,,,
+    S19,,540,,,,,,,,,,345,115,,,,,,
+    S20,,520,,,,,,,,,,120,360,,,,,,
+    S21,,500,,,,,,,,,,,375,125,,,,,
+    S22,1910,480,,,,,,,,,,,130,390,,,,,
+    S23,,460,,,,,,,,,,,,405,135,,,,
+    S24,,440,,,,,,,,,,,,140,420,,,,
+    S25,,420,,,,,,,,,,,,,435,145,,,
+    S26,,400,,,,,,,,,,,,,150,450,,,
+    S27,,380,,,,,,,,,,,,,,465,155,,
+    S28,,360,,,,,,,,,,,,,,160,480,,
+    S29,,340,,,,,,,,,,,,,,,495,165,
+    S30,,320,,,,,,,,,,,,,,,170,510,
+    S31,,300,,,,,,,,,,,,,,,,525,175
+    S32,,280,,,,,,,,,,,,,,,,180,540
+    """
+  expected = """
+    1,S01,1000,,,1800,,oldest first
+    2,S02,1000,,,1800,,oldest first
+    3,S03,1000,,,1800,,oldest first
+    4,S04,1000,,,1800,,oldest first
+    5,S05,1000,,,1800,,oldest first
+    6,S06,1000,,,1800,,oldest first
+    7,S07,1000,,,1800,,oldest first
+    8,S08,1000,,,1800,,oldest first
+    9,S09,1000,,,1800,,oldest first
+    10,S10,1000,,,1800,,oldest first
+    11,S11,1000,1800,1800,1800,,oldest first
+    12,S12,1000,,1800,1910,,oldest first
+    13,S13,1000,,1800,1910,,oldest first
+    14,S14,1000,,1800,1910,,oldest first
+    15,S15,1000,,1800,1910,,oldest first
+    16,S16,1000,,1800,1910,,oldest first
+    17,S17,1000,,1800,1910,,oldest first
+    18,S18,1000,,1800,1910,,oldest first
+    19,S19,1000,,1800,1910,,oldest first
+    20,S20,1000,,1800,1910,,oldest first
+    21,S21,1000,,1800,1910,,oldest first
+    22,S22,1000,1910,1910,1910,,oldest first
+    23,S23,1000,,1910,,,oldest first
+    24,S24,1000,,1910,,,oldest first
+    25,S25,1000,,1910,,,oldest first
+    26,S26,1000,,1910,,,oldest first
+    27,S27,1000,,1910,,,oldest first
+    28,S28,1000,,1910,,,oldest first
+    29,S29,1000,,1910,,,oldest first
+    30,S30,1000,,1910,,,oldest first
+    31,S31,1000,,1910,,,oldest first
+    32,S32,1000,,1910,,,oldest first
+    """
+  expect table_of(file) == expected
+}
