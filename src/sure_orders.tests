@@ -118,3 +118,152 @@ test "plain stones don't turn over the start of a long run of carved styles" {
     """
   expect table_of(file) == expected
 }
+
+test "three periods that share no style get no bracket" {
+  file = """
+    section,year,Skull,Cherub,Urn,Tablet,Obelisk,Cross
+    A1,1700,900,100,,,,
+    A2,1710,700,300,,,,
+    A3,,500,500,,,,
+    A4,,300,700,,,,
+    A5,,100,900,,,,
+    B1,1750,,,900,100,,
+    B2,1760,,,700,300,,
+    B3,,,,500,500,,
+    B4,,,,300,700,,
+    B5,,,,100,900,,
+    C1,1800,,,,,900,100
+    C2,1810,,,,,700,300
+    C3,,,,,,500,500
+    C4,,,,,,300,700
+    C5,,,,,,100,900
+    """
+  expected = """
+    1,A1,1000,1700,1700,1700,,oldest first
+    2,A2,1000,1710,1710,1710,,oldest first
+    3,A3,1000,,1710,1750,,oldest first
+    4,A4,1000,,1710,1750,,oldest first
+    5,A5,1000,,1710,1750,,oldest first
+    6,B1,1000,1750,1750,1750,,oldest first
+    7,B2,1000,1760,1760,1760,,oldest first
+    8,B3,1000,,1760,1800,,oldest first
+    9,B4,1000,,1760,1800,,oldest first
+    10,B5,1000,,1760,1800,,oldest first
+    11,C1,1000,1800,1800,1800,,oldest first
+    12,C2,1000,1810,1810,1810,,oldest first
+    13,C3,1000,,1810,,,oldest first
+    14,C4,1000,,1810,,,oldest first
+    15,C5,1000,,1810,,,oldest first
+    """
+  expect table_of(file) == expected
+}
+
+test "five periods that are dated in the middle are each the right way up" {
+  file = """
+    section,year,Skull,Cherub,Urn,Tablet,Obelisk,Cross,Block,Slant,Flush,Bronze
+    A1,,858,142,,,,,,,,
+    A2,,715,285,,,,,,,,
+    A3,1710,572,428,,,,,,,,
+    A4,1715,429,571,,,,,,,,
+    A5,,286,714,,,,,,,,
+    A6,,143,857,,,,,,,,
+    B1,,,,858,142,,,,,,
+    B2,,,,715,285,,,,,,
+    B3,1760,,,572,428,,,,,,
+    B4,1765,,,429,571,,,,,,
+    B5,,,,286,714,,,,,,
+    B6,,,,143,857,,,,,,
+    C1,,,,,,858,142,,,,
+    C2,,,,,,715,285,,,,
+    C3,1810,,,,,572,428,,,,
+    C4,1815,,,,,429,571,,,,
+    C5,,,,,,286,714,,,,
+    C6,,,,,,143,857,,,,
+    D1,,,,,,,,858,142,,
+    D2,,,,,,,,715,285,,
+    D3,1860,,,,,,,572,428,,
+    D4,1865,,,,,,,429,571,,
+    D5,,,,,,,,286,714,,
+    D6,,,,,,,,143,857,,
+    E1,,,,,,,,,,858,142
+    E2,,,,,,,,,,715,285
+    E3,1910,,,,,,,,,572,428
+    E4,1915,,,,,,,,,429,571
+    E5,,,,,,,,,,286,714
+    E6,,,,,,,,,,143,857
+    """
+  expected = """
+    1,A1,1000,,,1710,,oldest first
+    2,A2,1000,,,1710,,oldest first
+    3,A3,1000,1710,1710,1710,,oldest first
+    4,A4,1000,1715,1715,1715,,oldest first
+    5,A5,1000,,1715,1760,,oldest first
+    6,A6,1000,,1715,1760,,oldest first
+    7,B1,1000,,1715,1760,,oldest first
+    8,B2,1000,,1715,1760,,oldest first
+    9,B3,1000,1760,1760,1760,,oldest first
+    10,B4,1000,1765,1765,1765,,oldest first
+    11,B5,1000,,1765,1810,,oldest first
+    12,B6,1000,,1765,1810,,oldest first
+    13,C1,1000,,1765,1810,,oldest first
+    14,C2,1000,,1765,1810,,oldest first
+    15,C3,1000,1810,1810,1810,,oldest first
+    16,C4,1000,1815,1815,1815,,oldest first
+    17,C5,1000,,1815,1860,,oldest first
+    18,C6,1000,,1815,1860,,oldest first
+    19,D1,1000,,1815,1860,,oldest first
+    20,D2,1000,,1815,1860,,oldest first
+    21,D3,1000,1860,1860,1860,,oldest first
+    22,D4,1000,1865,1865,1865,,oldest first
+    23,D5,1000,,1865,1910,,oldest first
+    24,D6,1000,,1865,1910,,oldest first
+    25,E1,1000,,1865,1910,,oldest first
+    26,E2,1000,,1865,1910,,oldest first
+    27,E3,1000,1910,1910,1910,,oldest first
+    28,E4,1000,1915,1915,1915,,oldest first
+    29,E5,1000,,1915,,,oldest first
+    30,E6,1000,,1915,,,oldest first
+    """
+  expect table_of(file) == expected
+}
+
+test "a period that could go either way up is bracketed, and the others aren't" {
+  file = """
+    section,year,Skull,Cherub,Urn,Tablet,Obelisk,Cross
+    A1,1700,900,100,,,,
+    A2,1710,700,300,,,,
+    A3,,500,500,,,,
+    A4,,300,700,,,,
+    A5,,100,900,,,,
+    B1,,,,858,142,,
+    B2,,,,715,285,,
+    B3,1760,,,501,499,,
+    B4,1762,,,499,501,,
+    B5,,,,286,714,,
+    B6,,,,143,857,,
+    C1,1800,,,,,900,100
+    C2,1810,,,,,700,300
+    C3,,,,,,500,500
+    C4,,,,,,300,700
+    C5,,,,,,100,900
+    """
+  expected = """
+    1,A1,1000,1700,1700,1700,,oldest first
+    2,A2,1000,1710,1710,1710,,oldest first
+    3,A3,1000,,1710,1760,,oldest first
+    4,A4,1000,,1710,1760,,oldest first
+    5,A5,1000,,1710,1760,,oldest first
+    6,B1,1000,,1710,1800,6 to 11,oldest first
+    7,B2,1000,,1710,1800,6 to 11,oldest first
+    8,B3,1000,1760,1760,1760,6 to 11,oldest first
+    9,B4,1000,1762,1762,1762,6 to 11,oldest first
+    10,B5,1000,,1710,1800,6 to 11,oldest first
+    11,B6,1000,,1710,1800,6 to 11,oldest first
+    12,C1,1000,1800,1800,1800,,oldest first
+    13,C2,1000,1810,1810,1810,,oldest first
+    14,C3,1000,,1810,,,oldest first
+    15,C4,1000,,1810,,,oldest first
+    16,C5,1000,,1810,,,oldest first
+    """
+  expect table_of(file) == expected
+}
