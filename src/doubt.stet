@@ -1,7 +1,7 @@
 // Finds the sections whose order changes when the counts are resampled.
 import parallel
 import random { Rng }
-import ./dates { fix_direction, is_wholly_earlier }
+import ./dates { Date, fix_direction, is_wholly_earlier, keeps_dates }
 import ./resample { redraw }
 import ./search { is_order }
 import ./spindles { Shares }
@@ -37,12 +37,25 @@ fn run_trial(rows: [Section], has_direction: Bool, edit rng: Rng) -> Trial {
   claim is_possible(result, rows)
 
   shares = Shares.of(rows.map(section => redraw(section.counts, edit rng)))
-  order = search.best_order(shares, rows.map(section => section.date), starts, edit rng)
+  order = reorder(shares, rows.map(section => section.date), edit rng)
   trial = Trial.of(order)
 
   // Without a direction, an order that's upside down is the same order.
   proof permutation_transitive(order.reversed(), order, range_list(0, rows.size))
   if not has_direction and trial.runs_backward() { Trial.of(order.reversed()) } else { trial }
+}
+
+// Orders one resample, whose sections are numbered by their rows in the chart.
+fn reorder(shares: Shares, dates: [Date], edit rng: Rng) -> List<Size> {
+  claim is_order(result, dates.size) and keeps_dates(result, dates)
+
+  // No section is moved, and so put in doubt, for an order that fits worse than the chart's.
+  spec as_charted = range_list(0, dates.size)
+  claim if keeps_dates(as_charted, dates) and shares.dips(as_charted) returns limit {
+    shares.dips(result) <= limit
+  }
+
+  search.best_order(shares, dates, starts, edit rng)
 }
 
 // Each section has a row to itself, and none is above one whose date is wholly earlier.

@@ -1,5 +1,7 @@
 // Cemeteries whose right order is known, and which are hard for the search.
+import random { Rng }
 import ./chart { Settings }
+import ./dates { Date, Year }
 import ./listing
 import ./survey
 
@@ -266,4 +268,122 @@ test "a period that could go either way up is bracketed, and the others aren't" 
     16,C5,1000,,1810,,,oldest first
     """
   expect table_of(file) == expected
+}
+
+// The rest of the cemeteries are drawn. Their sections are listed in their true order, in which no
+// style dips, and have so many stones that no redraw changes that.
+data Plot { year: Year?, counts: List<Int> }
+
+const stones = 100_000
+
+// How the plain stones' share goes, from the first section to the last.
+table Trend | percents: [Int; 3] {
+  fading    | [90, 60, 30]
+  rising    | [10, 50, 90]
+  peaking   | [30, 90, 40]
+}
+
+// Gives every section plain stones, which take the place of some of its others.
+fn with_plain(plots: [Plot], trend: Trend) -> List<Plot> {
+  [first, middle, last] = trend.percents
+  half = plots.size / 2
+  List.filled_by(plots.size, row => {
+    end = if row < half { first } else { last }
+    plain = stones * (middle * half + (end - middle) * (row - half).abs()) / (100 * half)
+    carved = plots[row].counts.map(count => count * (stones - plain) / stones)
+    Plot { year: plots[row].year, counts: carved + [plain] }
+  })
+}
+
+// Each style gives way to the next over two sections. Two of all the sections are dated.
+fn run_of_styles(size: Size, edit rng: Rng) -> List<Plot> {
+  dated = two_rows(size, edit rng)
+  List.filled_by(size, row => {
+    var counts = List.filled((size + 3) / 2, 0)
+    counts[row / 2] = if row % 2 == 0 { stones * 3 / 4 } else { stones / 4 }
+    counts[row / 2 + 1] = stones - counts[row / 2]
+    Plot { year: if dated.has(row) { Year(1700 + row) } else { none }, counts }
+  })
+}
+
+// Each period has from three to six sections, of which two are dated. It has two styles of its own,
+// one of which gives way to the other.
+fn run_of_periods(periods: Size, edit rng: Rng) -> List<Plot> {
+  var plots = List<Plot>()
+  for period in 0..periods {
+    size = 3 + rng.below(4)
+    dated = two_rows(size, edit rng)
+    for row in 0..size {
+      var counts = List.filled(2 * periods, 0)
+      counts[2 * period + 1] = stones * (row + 1) / (size + 1)
+      counts[2 * period] = stones - counts[2 * period + 1]
+      plots.push(Plot { year: if dated.has(row) { Year(1700 + plots.size) } else { none }, counts })
+    }
+  }
+
+  plots
+}
+
+fn two_rows(size: Size, edit rng: Rng) -> List<Size> {
+  first = rng.below(size)
+  [first, (first + 1 + rng.below(size - 1)) % size]
+}
+
+// Each section is named by its true row. They're shuffled, so that the search can't begin from it.
+fn chart_of(plots: [Plot], resamples: chart.Resamples, edit rng: Rng) -> chart.Chart {
+  var sections = List.filled_by(plots.size, row => survey.Section {
+    name: "{row}",
+    date: Date { first: plots[row].year, last: plots[row].year },
+    counts: plots[row].counts.map(count => survey.Count(count)),
+  })
+
+  rng.shuffle(edit sections)
+  styles = List.filled_by(plots[0].counts.size, style => "Style {style}")
+  settings = Settings { seed: rng.below(1000), resamples, tolerance: 0 }
+  chart.arrange(survey.Survey { styles, sections }, settings)
+}
+
+fn expect_sure(plots: [Plot], edit rng: Rng) {
+  arranged = chart_of(plots, 8, edit rng)
+  expect arranged.rows.map(row => row.section.name) == List.filled_by(plots.size, row => "{row}")
+  expect arranged.brackets == [] and arranged.backward_trials == 0
+}
+
+type RunSize = Int where 12 <= it <= 32
+type Periods = Int where 4 <= it <= 7
+
+test "a run of styles over plain stones gets its true order and no bracket" (
+  size: RunSize,
+  trend: Trend,
+  seed: u16,
+) {
+  set_time_limit(120s)
+  var rng = random.new(seed)
+  expect_sure(with_plain(run_of_styles(size, edit rng), trend), edit rng)
+}
+
+test "periods with two dates each get their true order and no bracket" (
+  periods: Periods,
+  plain: Trend?,
+  seed: u16,
+) {
+  set_time_limit(120s)
+  var rng = random.new(seed)
+  plots = run_of_periods(periods, edit rng)
+  expect_sure(if plain is some(trend) { with_plain(plots, trend) } else { plots }, edit rng)
+}
+
+// Half of the resamples turn it over, so all 30 agree with the chart once in a billion times.
+test "a period with only one date is bracketed, and the others aren't" (
+  periods: Periods,
+  seed: u16,
+) {
+  set_time_limit(120s)
+  var rng = random.new(seed), plots = run_of_periods(periods, edit rng)
+  style = rng.below(2 * periods)
+  rows = List<Size>.filled_by(plots.size, row => row).filter(row => plots[row].counts[style] > 0)
+  plots[rows.filter(row => plots[row].year is not none)[rng.below(2)]].year = none
+
+  brackets = chart_of(plots, 30, edit rng).brackets
+  expect brackets.map(bracket => (bracket.first, bracket.last)) == [(rows[0], rows[rows.size - 1])]
 }
