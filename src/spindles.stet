@@ -141,6 +141,44 @@ fn Sweep.pass(edit self, other: Share) -> Int {
   @widest - @saved
 }
 
+// Returns a cost for each row at which the sections of `block` could be inserted together in
+// `others`. These too differ just as the dips do, even from those of the block in another order.
+pub fn Shares.block_costs(self, block: [Size], others: [Size]) -> List<Int> {
+  down = @sweep_block(block, others)
+  up = @sweep_block(block.reversed(), others.reversed())
+  List.filled_by(others.size + 1, row => down[row] + up[others.size - row])
+}
+
+// Returns the sum of the running maximum from the top for each row that the block could begin at,
+// less an amount that doesn't depend on that row or on the block's order.
+fn Shares.sweep_block(self, block: [Size], others: [Size]) -> List<Int> {
+  var costs = List.filled(others.size + 1, 0), peaks = List<Share>.filled(block.size, 0)
+  for shares in @by_style {
+    var peak: Share = 0
+    for at, section in block {
+      peak = max(peak, shares[section])
+      peaks[at] = peak
+    }
+
+    // The block's first `covered` rows are as wide as a bar above them. The rest have their own
+    // running maximum, which adds up to `uncovered`.
+    var covered = 0, uncovered = peaks.sum(), widest: Share = 0, saved = 0
+    costs[0] += uncovered
+    for passed, other in others {
+      widest = max(widest, shares[other])
+      saved += max(peak - widest, 0)
+      while covered < peaks.size and peaks[covered] <= widest {
+        uncovered -= peaks[covered]
+        covered += 1
+      }
+
+      costs[passed + 1] += covered * widest + uncovered - saved
+    }
+  }
+
+  costs
+}
+
 // Returns the row that each style is centered on, as an average that's weighted by its bars. A
 // style with no bars gets the place after the last row.
 pub fn Shares.style_centers(self, order: [Size]) -> List<F64> { @centers_among(places_in(order)) }

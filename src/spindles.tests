@@ -44,3 +44,20 @@ test "insertion costs match trying each row" (first: (Few, Few, Few), rest: List
     expect costs[row] - costs[0] == shares.dips(order) - shares.dips([0] + others)
   }
 }
+
+test "block costs match trying each row, either way up" (
+  first: (Few, Few, Few),
+  rest: List<(Few, Few, Few)>,
+  cut: u8,
+) {
+  shares = shares_of([first] + rest)
+  order = List<Size>.filled_by(rest.size + 1, section => section)
+  size = 1 + Int(cut) % order.size
+  (upright, others) = (order[..size], order[size..])
+  base = shares.block_costs(upright, others)[0] - shares.dips(order)
+  for block in [copy upright, upright.reversed()] {
+    for row, cost in shares.block_costs(block, others) {
+      expect cost - base == shares.dips(others[..row] + block + others[row..])
+    }
+  }
+}
