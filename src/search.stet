@@ -9,9 +9,48 @@ const rough_passes = 4
 // The order holds each section number below `size` exactly once.
 pub spec fn is_order(order: [Int], size: Int) -> Bool { is_permutation(order, range_list(0, size)) }
 
-// Returns the best order that's reached from `starts` random ones. Of equally good orders, `rng`
-// picks one, so that resampling exposes sections that the counts can't tell apart.
+// Returns the best order that's found, with an effort that grows with `starts`. Of equally good
+// orders, `rng` picks one, so that resampling exposes sections that the counts can't tell apart.
 pub fn best_order(shares: Shares, dates: [Date], starts: Int, edit rng: Rng) -> List<Size> {
+  claim is_order(result, dates.size)
+  claim keeps_dates(result, dates)
+
+  found = best_settled(shares, dates, starts, edit rng)
+  improve(found, [found], shares, dates, edit rng)
+}
+
+// Regroups each of `leads`, and returns the best of them if it has less dips than `found`. A tie
+// goes to `found`, so that the choice of leads doesn't favor one of several equally good orders.
+pub fn improve(
+  found: [Size],
+  leads: [List<Size>],
+  shares: Shares,
+  dates: [Date],
+  edit rng: Rng,
+) -> List<Size> {
+  proved require is_order(found, dates.size) and keeps_dates(found, dates)
+  proved require every lead in leads { is_order(lead, dates.size) }
+  claim is_order(result, dates.size)
+  claim keeps_dates(result, dates)
+
+  var better = List<List<Size>>(), least = shares.dips(found)
+  for lead in leads {
+    regrouped = regroup(lead, shares, dates, edit rng)
+    proof permutation_transitive(regrouped, lead, range_list(0, dates.size))
+
+    dips = shares.dips(regrouped)
+    if dips < least {
+      (better, least) = ([regrouped], dips)
+    } else if dips == least and not better.is_empty() {
+      better.push_unique(regrouped)
+    }
+  }
+
+  if better.is_empty() { copy found } else { better[rng.below(better.size)] }
+}
+
+// Returns the best order that's reached from `starts` random ones, by moving one section at a time.
+fn best_settled(shares: Shares, dates: [Date], starts: Int, edit rng: Rng) -> List<Size> {
   claim is_order(result, dates.size)
   claim keeps_dates(result, dates)
 
@@ -148,6 +187,72 @@ fn reinsert(
   to = first + pick_cheapest(costs[first..=last], edit rng)
   order.insert(to, section)
   costs[to] < costs[from]
+}
+
+// Moves whole blocks of sections, and then single ones, until neither helps. A run of sections
+// that's upside down or out of place only gets worse if one of them leaves it, so `settle` can't
+// mend that.
+fn regroup(start: [Size], shares: Shares, dates: [Date], edit rng: Rng) -> List<Size> {
+  claim is_permutation(result, start)
+  claim keeps_dates(result, dates)
+
+  var order = copy start
+  sort_dated(edit order, dates)
+  loop {
+    var moved = copy order
+    for row in 1..moved.size { move_block(edit moved, row, shares, dates, edit rng) }
+    settled = settle(moved, shares, dates, edit rng)
+
+    // An equally good order is taken too, so that a block that fits in two ways is seen in both.
+    (before, after) = (shares.dips(order), shares.dips(settled))
+    if after <= before { order = settled }
+    if after >= before { return order }
+  }
+}
+
+// Moves the block around `row` to the best row that its dates allow, and turns it over if that's
+// better. Its dated sections stay in order either way.
+fn move_block(edit order: List<Size>, row: Size, shares: Shares, dates: [Date], edit rng: Rng) {
+  claim is_permutation(order, old order)
+
+  (from, end) = block_around(row, order, shares) else return
+  block = copy order[from..end]
+  var turned = block.reversed()
+  sort_dated(edit turned, dates)
+  order.remove_range(from, end)
+
+  latest = Date { first: block.filter_map(section => dates[section].first).max() }
+  earliest = Date { last: block.filter_map(section => dates[section].last).min() }
+  var first = from, last = from
+  while first > 0 and not is_later(latest, dates[order[first - 1]]) { first -= 1 }
+  while last < order.size and not is_later(dates[order[last]], earliest) { last += 1 }
+
+  upright_costs = shares.block_costs(block, order)[first..=last]
+  turned_costs = shares.block_costs(turned, order)[first..=last]
+  choice = pick_cheapest(upright_costs + turned_costs, edit rng)
+  to = first + choice % upright_costs.size
+  order = order[..to] + (if choice < upright_costs.size { block } else { turned }) + order[to..]
+}
+
+// Returns the first row of a block, and the row after its last. It holds `row` and the one above,
+// and reaches out to a greater step between neighbors on each side. A run that's out of place ends
+// in greater steps than any inside it, so it's such a block. Where a block's greatest steps tie,
+// only the first gives it, since moving it again for each would be slow.
+fn block_around(row: Size, order: [Size], shares: Shares) -> (Size, Size)? {
+  require 0 < row < order.size
+  claim if result is some((from, end)) { from < end <= order.size }
+
+  step = shares.distance(order[row - 1], order[row])
+  var from = row - 1, end = row + 1
+  while from > 0 {
+    above = shares.distance(order[from - 1], order[from])
+    if above == step { return none }
+    if above > step { break }
+    from -= 1
+  }
+
+  while end < order.size and shares.distance(order[end - 1], order[end]) <= step { end += 1 }
+  (from, end)
 }
 
 // Returns the position of the least cost, with the same chance for each of several that tie.

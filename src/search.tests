@@ -144,3 +144,58 @@ test "each of the cheapest rows is as likely to be picked" {
   for _ in 0..3000 { picks[pick_cheapest([5, 5, 2, 2, 9, 2], edit rng)] += 1 }
   for row in [2, 3, 5] { expect 900 < picks[row] < 1100 }
 }
+
+// Returns periods of this many sections each, which share no style.
+fn periods_of(sizes: [Size]) -> Shares {
+  var sections = List<Counts>()
+  for period, size in sizes {
+    for row in 0..size {
+      var counts = List<Count>.filled(2 * sizes.size, 0)
+      (counts[2 * period], counts[2 * period + 1]) = (size - row, row + 1)
+      sections.push(counts)
+    }
+  }
+
+  Shares.of(sections)
+}
+
+test "a period that's upside down around its dates is turned over" {
+  dates = in_years([none, none, 1700, 1701, none, none, 1750, 1751])
+  var rng = random.new(each(1..5))
+  expect regroup([5, 4, 2, 3, 1, 0, 6, 7], periods_of([6, 2]), dates, edit rng)
+    == [0, 1, 2, 3, 4, 5, 6, 7]
+}
+
+test "a block that fits in several places goes to each of them, either way up" {
+  dates = in_years([1700, 1701, 1750, 1751, none, none])
+  var seen = Set<List<Size>>(), rng = random.new(1)
+  for _ in 0..100 {
+    seen.add(regroup([0, 1, 2, 3, 4, 5], periods_of([2, 2, 2]), dates, edit rng))
+  }
+
+  expect seen == Set.of(all_orders(dates).filter(order => periods_of([2, 2, 2]).dips(order) == 0))
+  expect seen.size == 6
+}
+
+test "moving a block keeps the dates, and never adds to the dips" (
+  sections: SpannedCemetery,
+  seed: u8,
+) {
+  shares = Shares.of(sections.map(((a, b, c, _, _)) => [a, b, c + 1]))
+  dates = sections.map(section => between(section.3, section.4))
+  allowed = all_orders(dates)
+  var rng = random.new(seed)
+  start = allowed[rng.below(allowed.size)]
+  for row in 1..start.size {
+    var order = copy start
+    move_block(edit order, row, shares, dates, edit rng)
+    expect allowed.has(order) and shares.dips(order) <= shares.dips(start)
+  }
+}
+
+test "a lead only replaces the order that was found if it's better" {
+  (shares, dates) = (periods_of([3]), in_years([none, none, none]))
+  var rng = random.new(each(1..9))
+  expect improve([2, 1, 0], [[0, 1, 2]], shares, dates, edit rng) == [2, 1, 0]
+  expect shares.dips(improve([1, 2, 0], [[0, 1, 2]], shares, dates, edit rng)) == 0
+}

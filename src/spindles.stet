@@ -111,6 +111,12 @@ pub fn Shares.dips(self, order: [Size]) -> Int {
   total
 }
 
+// Returns how unlike two sections are. In an order without dips, no section is more like a farther
+// one than like a nearer one on the same side.
+pub fn Shares.distance(self, one: Size, other: Size) -> Int {
+  @by_style.sum(shares => (shares[one] - shares[other]).abs())
+}
+
 // Returns a cost for each row at which `section` could be inserted in `others`. The costs differ
 // from one another just as the resulting orders' dips do, and take one sweep each way to find.
 //
