@@ -1,10 +1,13 @@
 // Searches for the order with the least dips, among those that keep the known dates.
 import random { Rng }
-import ./dates { Date, is_later, keeps_dates, sort_dated }
+import ./dates { Date, is_later, keeps_dates, sort_dated, undated }
 import ./spindles { Shares, places_in }
 
 // On made-up cemeteries, more passes than this found no better orders.
 const rough_passes = 4
+
+// An order that's grown and regrouped takes about as long as two starts.
+const starts_per_grown_order = 8
 
 // The order holds each section number below `size` exactly once.
 pub spec fn is_order(order: [Int], size: Int) -> Bool { is_permutation(order, range_list(0, size)) }
@@ -16,7 +19,9 @@ pub fn best_order(shares: Shares, dates: [Date], starts: Int, edit rng: Rng) -> 
   claim keeps_dates(result, dates)
 
   found = best_settled(shares, dates, starts, edit rng)
-  improve(found, [found], shares, dates, edit rng)
+  var leads: List<List<Size>> = [found]
+  for _ in 0..starts / starts_per_grown_order { leads.push(grow(shares, dates, edit rng)) }
+  improve(found, leads, shares, dates, edit rng)
 }
 
 // Regroups each of `leads`, and returns the best of them if it has less dips than `found`. A tie
@@ -142,6 +147,42 @@ fn unfold(edit order: List<Size>, shares: Shares, passes: Int) {
 fn unfolding_passes(shares: Shares, sections: Size, attempt: Size) -> Int {
   longest_run = min(shares.by_style.size, sections)
   (3 * longest_run * longest_run) >> (attempt % 4)
+}
+
+// Orders the dated sections, and then fits the others in one at a time. Where periods share no
+// style, this keeps each one around its own dates, which a start that ignores the dates seldom
+// does.
+fn grow(shares: Shares, dates: [Date], edit rng: Rng) -> List<Size> {
+  claim is_order(result, dates.size)
+
+  turns = outward_from_dates(shares, dates, edit rng)
+  dated = dates.count(date => date != undated)
+  var order = settle(turns[..dated], shares, dates, edit rng)
+  for at in dated..turns.size {
+    invariant is_permutation(order, turns[..at])
+
+    order.push(turns[at])
+    _ = reinsert(edit order, turns[at], shares, dates, edit rng)
+  }
+
+  order
+}
+
+// Lists the dated sections first, and after them always the one that's most like any so far.
+fn outward_from_dates(shares: Shares, dates: [Date], edit rng: Rng) -> List<Size> {
+  claim is_order(result, dates.size)
+
+  var turns = random_order(dates.size, edit rng)
+  var distances = dates.map(date => if date == undated { Int.max_value() } else { -1 })
+  for at in 0..turns.size {
+    nearest = turns[at..].find_min_by(section => distances[section]) else panic("one is left")
+    turns.swap(at, at + nearest)
+    for other in turns[at + 1..] {
+      distances[other] = min(distances[other], shares.distance(turns[at], other))
+    }
+  }
+
+  turns
 }
 
 // Puts the dated sections in order, and then moves one section at a time until no move helps.

@@ -199,3 +199,16 @@ test "a lead only replaces the order that was found if it's better" {
   expect improve([2, 1, 0], [[0, 1, 2]], shares, dates, edit rng) == [2, 1, 0]
   expect shares.dips(improve([1, 2, 0], [[0, 1, 2]], shares, dates, edit rng)) == 0
 }
+
+test "an order that's grown keeps each period around its own dates" {
+  dates =
+    List.filled_by(60, row => if row % 6 is 2 | 3 { Date.in_year(1700 + row) } else { undated })
+  var rng = random.new(each(1..5))
+  expect grow(periods_of(List.filled(10, 6)), dates, edit rng) == List.filled_by(60, row => row)
+}
+
+test "sections take their turns outward from the dated ones" {
+  var rng = random.new(each(1..5))
+  dates = in_years([none, none, none, 1700])
+  expect outward_from_dates(periods_of([4]), dates, edit rng) == [3, 2, 1, 0]
+}
