@@ -68,6 +68,7 @@ pub fn sort_dated(edit order: List<Size>, dates: [Date]) {
   require every section in order { section < dates.size }
   claim is_permutation(order, old order)
   claim keeps_dates(order, dates)
+  claim if keeps_dates(old order, dates) { order == old order }
 
   for row in 0..order.size {
     if dates[order[row]].first is none { continue }

@@ -7,8 +7,8 @@ import ./search { is_order }
 import ./spindles { Shares }
 import ./survey { Section }
 
-// Each resample gets a shorter search than the chart does. A miss counts as a change of order,
-// so misses have to be much rarer than the tolerance.
+// Each resample gets a shorter search than the chart does. A miss can hide a change of order, so
+// misses have to be rare.
 const starts = 16
 
 pub type Percent = Int where 0 <= it <= 100
@@ -55,7 +55,10 @@ fn reorder(shares: Shares, dates: [Date], edit rng: Rng) -> List<Size> {
     shares.dips(result) <= limit
   }
 
-  search.best_order(shares, dates, starts, edit rng)
+  // A search that only began from the chart's order would miss the doubt that lies far from it.
+  found = search.best_order(shares, dates, starts, edit rng)
+  charted = List<Size>.filled_by(dates.size, row => row)
+  search.improve(found, [charted], shares, dates, edit rng)
 }
 
 // Each section has a row to itself, and none is above one whose date is wholly earlier.

@@ -37,9 +37,22 @@ pub fn improve(
   proved require every lead in leads { is_order(lead, dates.size) }
   claim is_order(result, dates.size)
   claim keeps_dates(result, dates)
+  claim every lead in leads {
+    if keeps_dates(lead, dates) and shares.dips(lead) returns limit { shares.dips(result) <= limit }
+  }
 
   var better = List<List<Size>>(), least = shares.dips(found)
-  for lead in leads {
+  for at, lead in leads {
+    // Whichever order would be returned has the least dips so far, and no lead so far has less.
+    invariant if better.is_empty() { shares.dips(found) == least }
+    invariant every tied in better {
+      is_order(tied, dates.size) and keeps_dates(tied, dates) and shares.dips(tied) == least
+    }
+
+    invariant every done in leads[..at] {
+      if keeps_dates(done, dates) and shares.dips(done) returns limit { least <= limit }
+    }
+
     regrouped = regroup(lead, shares, dates, edit rng)
     proof permutation_transitive(regrouped, lead, range_list(0, dates.size))
 
@@ -236,6 +249,9 @@ fn reinsert(
 fn regroup(start: [Size], shares: Shares, dates: [Date], edit rng: Rng) -> List<Size> {
   claim is_permutation(result, start)
   claim keeps_dates(result, dates)
+  claim if keeps_dates(start, dates) and shares.dips(start) returns limit {
+    shares.dips(result) <= limit
+  }
 
   var order = copy start
   sort_dated(edit order, dates)
