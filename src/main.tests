@@ -93,6 +93,44 @@ test "a short year is refused" with scenarios {
   })
 }
 
+const lone_advice = "shares no style with the others, so give it a date or remove its row"
+
+test "an undated section with a style of its own is refused" with scenarios {
+  with_tool(() => {
+    file = """
+      section,year,Skull,Cherub,Urn,Flag
+      Knoll,1722,900,100,,0
+      Elm Row,1770,200,600,200,
+      Veterans,,0,,,60
+      Brook Side,1820,,100,900,0
+      """
+    expect_mistake(file, "line 4: section \"Veterans\" {lone_advice}")
+  })
+}
+
+test "a section with a style of its own is listed if it has a date, or is the only one"
+    with scenarios {
+  with_tool(() => {
+    file = """
+      section,year,Skull,Cherub,Urn,Flag
+      Knoll,1722,900,100,,
+      Elm Row,,200,600,200,
+      Brook Side,1820,,100,900,
+      Veterans,after 1865,,,,60
+      """
+    expect run_command("- --table", input: file).stdout.lines()[1..] == [
+      "1,Knoll,1000,1722,1722,1722,,oldest first",
+      "2,Elm Row,1000,,1722,1820,,oldest first",
+      "3,Brook Side,1000,1820,1820,1820,,oldest first",
+      "4,Veterans,60,after 1865,1865,,,oldest first",
+    ]
+
+    alone = "section,year,Skull,Cherub,Urn,Flag\nVeterans,,,,,60\n"
+    expect run_command("- --table", input: alone).stdout.lines()[1..]
+      == ["1,Veterans,60,,,,,unknown"]
+  })
+}
+
 test "longer names are charted, and so are the first and last years" with scenarios {
   with_tool(() => {
     rows = "Total Abstinence Plot,1000,3,1,4\nSumner Lot,9999,1,5,6\nEast Wall,,4,6,10\n"
