@@ -55,6 +55,14 @@ spec fn has_no_totals(arranged: chart.Chart) -> Bool {
     and every column in arranged.columns { not survey.is_total(column.name) }
 }
 
+// Nor is a section that nothing can place.
+claim before picture.draw(drawn, _) { has_no_lone_section(drawn) }
+claim before listing.write(listed) { has_no_lone_section(listed) }
+
+spec fn has_no_lone_section(arranged: chart.Chart) -> Bool {
+  survey.can_be_placed(arranged.rows.map(row => row.section))
+}
+
 // The section that --top names is never below the middle.
 spec fn follows_top(arranged: chart.Chart, top: Text?) -> Bool {
   if top is some(name) { is_in_upper_half(name, arranged) }
@@ -97,6 +105,9 @@ fn run(options: Options) {
   claim before picture.draw(drawn, _) { has_no_totals(drawn) and follows_top(drawn, options.top) }
   claim before listing.write(listed) { has_no_totals(listed) and follows_top(listed, options.top) }
 
+  claim before picture.draw(drawn, _) { has_no_lone_section(drawn) }
+  claim before listing.write(listed) { has_no_lone_section(listed) }
+
   // --top only ever turns the whole order over.
   claim before picture.draw(drawn, _) {
     any chart.arrange(_, _) returned first {
@@ -138,10 +149,14 @@ fn apply_top(found: chart.Chart, name: Str) -> chart.Chart {
   claim if succeeds { is_in_upper_half(name, result) }
   claim if succeeds { identical(result, found) or chart.is_reverse(result, found) }
   claim if succeeds and has_no_totals(found) { has_no_totals(result) }
+  claim if succeeds and has_no_lone_section(found) { has_no_lone_section(result) }
 
   at = found.rows.find_where(row => row.section.is_named(name))
     else panic("every section has a row")
-  found.with_top(at) else fail Failure.top_is_against_dates(name)
+  arranged = found.with_top(at) else fail Failure.top_is_against_dates(name)
+  prove is_permutation(arranged.rows, found.rows)
+  proof permutation_map(arranged.rows, found.rows, row => row.section)
+  arranged
 }
 
 fn check_out(out: Path?, is_table: Bool) {

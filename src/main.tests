@@ -93,8 +93,6 @@ test "a short year is refused" with scenarios {
   })
 }
 
-const lone_advice = "shares no style with the others, so give it a date or remove its row"
-
 test "an undated section with a style of its own is refused" with scenarios {
   with_tool(() => {
     file = """
@@ -104,7 +102,7 @@ test "an undated section with a style of its own is refused" with scenarios {
       Veterans,,0,,,60
       Brook Side,1820,,100,900,0
       """
-    expect_mistake(file, "line 4: section \"Veterans\" {lone_advice}")
+    expect_mistake(file, "line 4: section \"Veterans\" {survey.lone_advice}")
   })
 }
 

@@ -1,7 +1,7 @@
 // The staff's counts, and how they're read from a spreadsheet's CSV file.
 import csv
 import unicode
-import ./dates { Date }
+import ./dates { Date, undated }
 
 // This is far beyond any cemetery, and keeps the arithmetic on shares exact.
 pub const max_stones = 1_000_000_000
@@ -27,6 +27,17 @@ pub fn Section.is_named(self, name: Str) -> Bool {
 // Only the name tells, since real counts can happen to add up.
 pub fn is_total(name: Str) -> Bool { names_of_totals.has(unicode.name_key(tidy(name))) }
 
+// Among several sections, each has a date, or a stone of some style that another has a stone of.
+pub spec fn can_be_placed(sections: [Section]) -> Bool {
+  sections.size == 1 or every section in sections {
+    section.date != undated or any other in sections {
+      other.name != section.name and any style, count in section.counts {
+        count > 0 and other.counts.get(style) is some(theirs) and theirs > 0
+      }
+    }
+  }
+}
+
 // What's wrong with the file, in words for the person who has to mend it.
 pub data Mistake { message: Text }
 
@@ -43,6 +54,8 @@ pub fn parse(bytes: [u8]) -> Survey {
   claim if succeeds {
     every style in result.styles { not is_total(style) }
   }
+
+  claim if succeeds { can_be_placed(result.sections) }
 
   text = bytes.utf8() else fail Mistake { message: "the file isn't UTF-8 text" }
   rows = read_rows(text) catch e {

@@ -4,6 +4,8 @@ import ./dates { Year, undated }
 pub const year_rule = "the year must be blank or like 1790, 1790-1815 (earlier year first), "
   + "after 1830 or before 1900, with years from 1000 to 9999"
 
+pub const lone_advice = "shares no style with the others, so give it a date or remove its row"
+
 // Returns why the file is refused, or "" if it's accepted.
 fn refusal(file: [u8]) -> Text {
   _ = parse(file) catch e { return e.message }
@@ -272,4 +274,53 @@ test "a longer name is accepted, even if its figures are the totals" (spelling: 
   survey = parse("section,year,Urn,Skull,{name}\nA,,1,2,3\nB,,4,5,9\n{name},,5,7,12")
   expect survey.styles[2] == name
   expect survey.sections.has(Section { name, date: undated, counts: [5, 7, 12] })
+}
+
+table Dating | cell: Str {
+  blank      | ""
+  spaces     | "  "
+  year       | "1790"
+  span       | "1000-9999"
+  bound      | "after 1000"
+}
+
+// Most sections have one style of the five, and some have one stone of a second.
+type Style = Int where 0 <= it < 5
+data Plot { dating: Dating, style: Style, stray: Style? }
+type Plots = List<Plot> where 1 <= it.size <= 6
+
+test "the first undated section that shares no style is refused, and no other is" (plots: Plots) {
+  var file = "section,year,A,B,C,D,E\n", holders = [0; 5]
+  for at, plot in plots {
+    var cells: List<Text> = ["", "0", "", "0", ""]
+    if plot.stray is some(style) { cells[style] = "1" }
+    cells[plot.style] = "60"
+    for style, cell in cells {
+      if cell is "1" | "60" { holders[style] += 1 }
+    }
+
+    // The names sort the other way, and the blank lines are counted too.
+    file.add("\nPlot {9 - at},{plot.dating.cell},{cells.join(",")}\n")
+  }
+
+  lone = plots.find_where(plot => {
+    plot.dating is :blank | :spaces
+      and holders[plot.style] == 1
+      and holders[plot.stray else plot.style] == 1
+  })
+
+  expect refusal(file)
+    == if plots.size > 1 and lone is some(at) {
+      "line {2 * at + 3}: section \"Plot {9 - at}\" {lone_advice}"
+    } else {
+      ""
+    }
+}
+
+test "any other mistake is reported before a section that shares no style" {
+  start = "section,year,Urn,Flag\nVeterans,,,60\nKnoll,1722,9,\n"
+  expect refusal(start) == "line 2: section \"Veterans\" {lone_advice}"
+  expect refusal(start + "Elm,95,1,") == "line 4: {year_rule}, not \"95\""
+  expect refusal(start + "knoll,,1,") == `line 4: section "knoll" is listed twice`
+  expect refusal(start + "Elm,,0,") == `line 4: section "Elm" has no stones, so it can't be placed`
 }
