@@ -36,8 +36,8 @@ test "sections get estimates from the dates around them, but only with a directi
 
 test "the order of the file's rows doesn't matter, even where the counts tie" {
   seed = each(1..5)
-  expect chart_of("A,,1,,,\nB,,,1,,\nC,,,,1,", seed).names()
-    == chart_of("C,,,,1,\nA,,1,,,\nB,,,1,,", seed).names()
+  expect chart_of("A,1800,1,,,\nB,1800,,1,,\nC,1800,,,1,", seed).names()
+    == chart_of("C,1800,,,1,\nA,1800,1,,,\nB,1800,,1,,", seed).names()
 }
 
 expect chart_of("Only,1790,1,,,").names() == "Only"
@@ -65,7 +65,7 @@ test "a style with no stones is last, even after one too rare to have a share" {
 }
 
 test "the seed chooses among the chart's equally good orders" {
-  rows = "A,,1,,,\nB,,,1,,\nC,,,,1,"
+  rows = "A,1800,1,,,\nB,1800,,1,,\nC,1800,,,1,"
   expect Set.of(List.filled_by(30, seed => chart_of(rows, seed).names()))
     == Set.of(["A B C", "A C B", "B A C"])
 }
@@ -100,13 +100,13 @@ test "the styles flourish from the new top, and one with no stones is still last
 }
 
 test "styles that tie keep the file's order, either way up" {
-  chart = chart_of("A,,5,0,5,0\nB,,0,5,0,5")
+  chart = chart_of("A,1800,5,0,5,0\nB,1800,0,5,0,5")
   expect chart.styles() == "Urn Skull Obelisk Cherub"
   expect chart.upside_down().styles() == "Obelisk Cherub Urn Skull"
 }
 
 test "a style too rare to have a share stays just before those with no stones" {
-  expect chart_of("A,,0,1,3000000,0\nB,,0,0,0,5").upside_down().styles()
+  expect chart_of("A,1800,0,1,3000000,0\nB,1800,0,0,0,5").upside_down().styles()
     == "Cherub Skull Obelisk Urn"
 }
 

@@ -79,8 +79,27 @@ pub fn parse(bytes: [u8]) -> Survey {
     fail Mistake { message: "there are no sections below the header" }
   }
 
+  if sections.size > 1 and sections.find_where(section => section.is_lone(sections)) is some(at) {
+    advice = "so give it a date or remove its row"
+    message = "section \"{sections[at].name}\" shares no style with the others, {advice}"
+    fail Mistake { message }.on_line(rows[at + 1].0)
+  }
+
   sections.sort_by(section => section.name[..])
   Survey { styles: columns.styles.map(column => header[column]), sections }
+}
+
+// It would fit at either end of any order, and so put all of the others under its bracket.
+fn Section.is_lone(self, sections: [Section]) -> Bool {
+  @date == undated and not sections.any(other => other.name != @name and @shares_style(other))
+}
+
+fn Section.shares_style(self, other: Section) -> Bool {
+  for style, count in @counts {
+    if count > 0 and other.counts[style] > 0 { return true }
+  }
+
+  false
 }
 
 fn tidy(cell: Str) -> Text { unicode.words(cell).join(" ") }
