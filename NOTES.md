@@ -1,9 +1,7 @@
 # Notes
 
 ## Open questions about the spec
-- Should `--top` ever turn over a chart that has a direction? The ticket for it makes no exception,
-  but that would put a section above one that's wholly earlier, against rule 1. Leaving the chart as
-  it is would break rule 13. So that `--top` is refused, even if the direction is only weak.
+None.
 
 ## Rules that must always hold
 1. No section is above one whose date is wholly earlier, in the chart or any resample, whatever their
@@ -29,6 +27,11 @@
 13. In a chart or a table that's made with `--top`, the named section is never below the middle.
 14. `--top` only ever turns the whole order over. It never changes a section's neighbors, its
     percentages, or its brackets and their figures.
+15. Where the counts leave no doubt, a run of styles over a long-lived one gets its right order and no
+    bracket. So do periods that share no style and have two dates each.
+16. No resample is given an order that fits its stones worse than the chart's order does.
+17. An undated section that shares no style is never charted or listed among others, and I'm told its
+    line.
 
 ## Other rules
 - The order of the file's rows makes no difference to the chart.
@@ -48,6 +51,8 @@
   undated sections may come between.
 - A direction that's only weak gives estimates as any other does.
 - A section with no stones is refused with its line, since its percentages can't total 100.
+- A section that shares no style is only reported if the file has no other mistake. Of several, it's
+  the first in the file. Two undated sections that only share a style with each other are let through.
 - A section has at most a billion stones, which keeps the arithmetic exact.
 - Percentages are rounded down, and the points left over go to the largest remainders. Of two that
   tie, the style that's earlier in the file gets the point.
@@ -61,8 +66,8 @@
 - A `--top` that names no section is refused before the search. One that the dates rule out is only
   refused after it. Either message has the name as it was typed.
 - With a direction, the chart warns if more resamples than the tolerance come out upside down.
-- Each of the equally good orders that the search finds is as likely to be chosen, so sections that
-  the counts can't tell apart are bracketed.
+- Each of the equally good orders that one stage of the search finds is as likely to be chosen, so
+  sections that the counts can't tell apart are bracketed. A later stage only counts if it does better.
 - Two sections are bracketed when they trade places in more than the tolerance, which is 5% of the
   resamples unless it's set. `--tolerance 0` brackets every change.
 - Brackets may overlap, and one that lies inside another is left out. Their figures are rounded up.

@@ -28,6 +28,11 @@ A section or a style is refused if its whole name is Total, Totals, Subtotal, Gr
 any case. Remove that row or column, or rename it if it's real. Totals under any other name aren't
 noticed, and are drawn as a section or a style.
 
+Among two or more sections, one with a blank year is refused if no other section has a stone of any of
+its styles, since nothing can place it. Give it a date or remove its row. Any date lets it through, and
+so does one stone of a shared style. **But a section that shares very few stones, or has a very wide
+date, can still put everything under one bracket.**
+
 | Option | Default | Meaning |
 |-|-|-|
 | `-o`, `--out FILE` | print it | where to save the chart or the table |
@@ -38,6 +43,9 @@ noticed, and are drawn as a section or a style.
 | `--resamples N` | 200 | how many times to redraw the stones and order them again, up to a million |
 | `--tolerance N` | 5 | bracket sections that trade places in over this percent of the resamples |
 
+`--tolerance` also sets the warning about direction, which is called weak if more than that percent of
+the resamples come out upside down. So raising it can hide that warning too.
+
 `--top` takes a section's name, in any case and with any extra spaces. If that section has more rows
 above it than below it, the chart or the table is turned over, and the styles run in the order that
 they flourish from the new top. Otherwise nothing changes. The section keeps its neighbors, so it
@@ -47,10 +55,12 @@ stay at the top. There, naming a section that's below the middle is a bad option
 
 It exits with 1 for a mistake in the counts, and 3 if the chart or the table can't be written. It
 exits with 2 for a bad option, counts that can't be read, or an `--out` that it won't replace. A
-chart only replaces an earlier chart or an empty file, and a table only replaces an empty file.
+chart only replaces an earlier chart or an empty file, and a table only replaces an empty file. Any
+notes that were added inside a chart go when it's replaced.
 
 On four cores, 100 sections of 10 styles take a few seconds, and 300 take about a minute. A thousand
-take many minutes. Fewer resamples are quicker.
+take many minutes. Many styles are slower: 40 take about five times as long as 10. Fewer resamples are
+quicker.
 
 ## Reading the chart
 - **Bars** are each style's share of a section's stones. The pale spindle behind them is the
@@ -63,7 +73,7 @@ take many minutes. Fewer resamples are quicker.
   the sections again. Two sections that share no bracket kept their order in at least 95% of the
   resamples, by default. A bracket's figure is how often its two end sections traded places, and
   the sections between them may have done so more often or less. Each resample gets a shorter
-  search than the chart, and one that misses its best order can widen a bracket.
+  search than the chart, and one that misses its best order can widen or narrow a bracket.
 - **Estimates** are in italics, where they say more than the section's own date. The earliest year is
   the greatest first year among its own date and those of the sections above it that share no bracket
   with it. The latest is the least last year among its own and those below it that share none.
@@ -100,16 +110,19 @@ Proved of every chart:
 - A direction is called weak exactly when more resamples than the tolerance were judged upside down.
   The table says `unknown` or `weak` in the same cases as the chart.
 - There are as many resamples as were asked for. Each has every section once, and keeps the dates.
+- The order that a resample's search gives leaves no more of the spindles unfilled than the chart's
+  order would, with the same redrawn stones. Adding up what's unfilled is only tested.
 - A redrawn section has as many stones as the real one, and no style that the real one lacks.
 - Any two sections that trade places in more resamples than the tolerance share a bracket. Each
   bracket's two ends do trade places that often, and neither's date is wholly earlier than the other's.
 - Estimates follow the rule in "Reading the chart". They never run backward or go outside the section's
   own date. Without a direction, a section has only its own date.
 - No section or style has a name that the program takes for totals.
+- Among two or more sections, each undated one has a stone of a style that another has a stone of.
 
-**It isn't proved that the search finds the best order, for the chart or for a resample.** So a bracket
-can come from the search's misses, and not from doubt in the counts. That's been seen where three or
-more groups of sections share few styles or none (see REVIEWS.md).
+**It isn't proved that the search finds the best order, for the chart or for a resample.** A miss can
+still give a wrong order, a bracket that the counts don't call for, or too narrow a one. What the search
+is tested on is listed below, and it may miss elsewhere.
 
 Proved of `--top`:
 - The named section is never below the middle.
@@ -126,7 +139,8 @@ Proved of `--out`:
 Only tested:
 - Reading the CSV file and the forms of its dates, with generated files in any order of rows and
   columns, and passing on the command's options.
-- That the five names for totals are recognized in any case and spacing, and what each refusal says.
+- That the five names for totals are recognized in any case and spacing, and what each refusal says. That
+  includes which line is given for a section that shares no style.
 - That `--top` matches the right name, changes nothing for a section exactly in the middle, and is only
   refused for an unknown name or because of the dates.
 - Drawing the SVG. The tests read generated charts back. They check the order, the dates,
@@ -136,8 +150,15 @@ Only tested:
 - Writing the table, and that it agrees with the chart. Generated ones are read back and compared.
 - Which percentages are rounded up, and the order of the columns.
 - How good the order is. It's compared with trying every order for up to six sections, and with the
-  true order of made-up cemeteries of up to 120. One long run of styles that leaves no doubt is tested
-  to get no bracket.
+  true order of made-up cemeteries of up to 120.
+- That counts which leave no doubt get their true order and no bracket, in three kinds of cemetery:
+  - one long run of styles, of up to 100 sections
+  - such a run over plain stones that fade, rise or peak, of up to 32 sections, and one of 60
+  - up to seven periods that share no style and have two dates each, with or without plain stones, and
+    one cemetery of 15 such periods
+- That an order is as good as the true one with only 200 stones a section, in 20 redraws of one cemetery
+  of each of the last two kinds.
+- That a period which could go either way up is bracketed, while the others aren't.
 - That resamples come from fairly redrawn stones. Redraws, and one pair's swaps, are compared with
   their exact odds.
 - Judging whether a resample is upside down, and turning it over if the chart has no direction.

@@ -1,4 +1,6 @@
 # Reviews
+Each describes the program as it was then. Both bugs have since been mended, an undated section with a
+style of its own is refused, and the owner has left the other points as they are.
 
 ## 2027-01-09, second review, of 21bf0aa
 One more bug, in the order and its brackets. The first review's bug, below, is still open. That one
