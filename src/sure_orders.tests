@@ -3,6 +3,7 @@ import random { Rng }
 import ./chart { Settings }
 import ./dates { Date, Year }
 import ./listing
+import ./spindles { Shares }
 import ./survey
 
 // Returns the table below its header, as the command's default options give it.
@@ -272,11 +273,11 @@ test "a period that could go either way up is bracketed, and the others aren't" 
 
 // The rest of the cemeteries are drawn. Their sections are listed in their true order, in which no
 // style dips, and have so many stones that no redraw changes that.
-data Plot { year: Year?, counts: List<Int> }
+data Plot { year: Year?, counts: survey.Counts }
 
 const stones = 100_000
 
-// How the plain stones' share goes, from the first section to the last.
+// How the plain stones' share goes, at the first section, one between and the last.
 table Trend | percents: [Int; 3] {
   fading    | [90, 60, 30]
   rising    | [10, 50, 90]
@@ -284,13 +285,12 @@ table Trend | percents: [Int; 3] {
 }
 
 // Gives every section plain stones, which take the place of some of its others.
-fn with_plain(plots: [Plot], trend: Trend) -> List<Plot> {
+fn with_plain(plots: [Plot], trend: Trend, between: Size) -> List<Plot> {
   [first, middle, last] = trend.percents
-  half = plots.size / 2
   List.filled_by(plots.size, row => {
-    end = if row < half { first } else { last }
-    plain = stones * (middle * half + (end - middle) * (row - half).abs()) / (100 * half)
-    carved = plots[row].counts.map(count => count * (stones - plain) / stones)
+    (end, rows) = if row < between { (first, between) } else { (last, plots.size - 1 - between) }
+    plain = stones * (middle * rows + (end - middle) * (row - between).abs()) / (100 * rows)
+    carved = plots[row].counts.map(count => survey.Count(count * (stones - plain) / stones))
     Plot { year: plots[row].year, counts: carved + [plain] }
   })
 }
@@ -299,7 +299,7 @@ fn with_plain(plots: [Plot], trend: Trend) -> List<Plot> {
 fn run_of_styles(size: Size, edit rng: Rng) -> List<Plot> {
   dated = two_rows(size, edit rng)
   List.filled_by(size, row => {
-    var counts = List.filled((size + 3) / 2, 0)
+    var counts = List<survey.Count>.filled((size + 3) / 2, 0)
     counts[row / 2] = if row % 2 == 0 { stones * 3 / 4 } else { stones / 4 }
     counts[row / 2 + 1] = stones - counts[row / 2]
     Plot { year: if dated.has(row) { Year(1700 + row) } else { none }, counts }
@@ -314,7 +314,7 @@ fn run_of_periods(periods: Size, edit rng: Rng) -> List<Plot> {
     size = 3 + rng.below(4)
     dated = two_rows(size, edit rng)
     for row in 0..size {
-      var counts = List.filled(2 * periods, 0)
+      var counts = List<survey.Count>.filled(2 * periods, 0)
       counts[2 * period + 1] = stones * (row + 1) / (size + 1)
       counts[2 * period] = stones - counts[2 * period + 1]
       plots.push(Plot { year: if dated.has(row) { Year(1700 + plots.size) } else { none }, counts })
@@ -334,7 +334,7 @@ fn chart_of(plots: [Plot], resamples: chart.Resamples, edit rng: Rng) -> chart.C
   var sections = List.filled_by(plots.size, row => survey.Section {
     name: "{row}",
     date: Date { first: plots[row].year, last: plots[row].year },
-    counts: plots[row].counts.map(count => survey.Count(count)),
+    counts: plots[row].counts,
   })
 
   rng.shuffle(edit sections)
@@ -344,6 +344,9 @@ fn chart_of(plots: [Plot], resamples: chart.Resamples, edit rng: Rng) -> chart.C
 }
 
 fn expect_sure(plots: [Plot], edit rng: Rng) {
+  shares = Shares.of(plots.map(plot => plot.counts))
+  expect shares.dips(List.filled_by(plots.size, row => row)) == 0
+
   arranged = chart_of(plots, 8, edit rng)
   expect arranged.rows.map(row => row.section.name) == List.filled_by(plots.size, row => "{row}")
   expect arranged.brackets == [] and arranged.backward_trials == 0
@@ -359,7 +362,7 @@ test "a run of styles over plain stones gets its true order and no bracket" (
 ) {
   set_time_limit(120s)
   var rng = random.new(seed)
-  expect_sure(with_plain(run_of_styles(size, edit rng), trend), edit rng)
+  expect_sure(with_plain(run_of_styles(size, edit rng), trend, size / 2), edit rng)
 }
 
 test "periods with two dates each get their true order and no bracket" (
@@ -370,7 +373,10 @@ test "periods with two dates each get their true order and no bracket" (
   set_time_limit(120s)
   var rng = random.new(seed)
   plots = run_of_periods(periods, edit rng)
-  expect_sure(if plain is some(trend) { with_plain(plots, trend) } else { plots }, edit rng)
+
+  // If the plain stones peaked inside a period, they could make its own styles dip.
+  third = plots.find_where(plot => plot.counts[4] > 0) else panic("there's a third period")
+  expect_sure(if plain is some(trend) { with_plain(plots, trend, third) } else { plots }, edit rng)
 }
 
 // Half of the resamples turn it over, so all 30 agree with the chart once in a billion times.
