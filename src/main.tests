@@ -366,12 +366,52 @@ test "the table and the chart are worked out alike, with the options that were g
   })
 }
 
+test "dates a year apart leave all in doubt, unless the tolerance allows it" with scenarios {
+  with_tool(() => {
+    file = """
+      section,year,Skull,Urn
+      Knoll,,90,10
+      Elm Row,1750,52,48
+      Well Path,1751,46,54
+      Brook Side,,10,90
+      """
+    expect run_command("- --table", input: file).stdout.lines()[1..] == [
+      "1,Knoll,100,,,,1 to 4,weak",
+      "2,Elm Row,100,1750,1750,1750,1 to 4,weak",
+      "3,Well Path,100,1751,1751,1751,1 to 4,weak",
+      "4,Brook Side,100,,,,1 to 4,weak",
+    ]
+
+    tolerant = "- --table --tolerance 50 --resamples 400 --seed 7"
+    expect run_command(tolerant, input: file).stdout.lines()[1..] == [
+      "1,Knoll,100,,,1750,,oldest first",
+      "2,Elm Row,100,1750,1750,1750,,oldest first",
+      "3,Well Path,100,1751,1751,1751,,oldest first",
+      "4,Brook Side,100,,1751,,,oldest first",
+    ]
+  })
+}
+
+test "without a direction, the top end is chosen by its name's character codes" with scenarios {
+  with_tool(() => {
+    file = "Skull\tYear\tCherub\tSection\tUrn\r\n380\t\t20\tapple Walk\t\r\n"
+      + "40\t\t320\tElm Row\t40\r\n\t\t20\tZion Plot\t380\r\n"
+    expect run_command("- --table", input: file).stdout.lines()[1..] == [
+      "1,Zion Plot,400,,,,,unknown",
+      "2,Elm Row,400,,,,,unknown",
+      "3,apple Walk,400,,,,,unknown",
+    ]
+  })
+}
+
 test "--out saves a table in a new file or an empty one" with scenarios {
   with_tool(() => {
     if each(false, true) { write_file("t.csv", "") }
     expect run_command("- --table -o t.csv", input: spanned) == CommandResult {}
     expect read_file("t.csv") == spanned_table
-    expect run_command("counts.csv --table -o missing/t.csv") == CommandResult {
+
+    write_file("c.csv", three_dated)
+    expect run_command("{each("counts.csv", "c.csv")} --table -o missing/t.csv") == CommandResult {
       exit_code: 3,
       stderr: "seriate: the table wasn't written: \"missing/t.csv\": no such file or folder\n",
     }
@@ -591,6 +631,52 @@ test "--top is refused even if the dates only fix the direction weakly" with sce
     file = "section,year,Urn,Skull\nA,,10,90\nB,1750,48,52\nC,1751,54,46\nD,,90,10"
     expect table_with_top("A", file)[0].ends_with(",weak")
     expect_bad_top("D", file, against_dates)
+  })
+}
+
+const three_dated = """
+  section,year,Skull,Cherub,Urn
+  Knoll,1722,380,20,0
+  Elm Row,,160,200,40
+  Brook Side,1838,0,20,380
+
+  """
+
+test "a missing --top is refused before --out is, and one against the dates after it"
+    with scenarios {
+  with_tool(() => {
+    write_file("c.csv", three_dated)
+    write_file("notes.txt", "Ask about the north wall.\n")
+    expect run_command("c.csv --top Hillside -o notes.txt") == CommandResult {
+      exit_code: 2,
+      stderr: "seriate: --top \"Hillside\" can't be used: no section has that name\n",
+    }
+
+    expect run_command("c.csv --top 'Brook Side' -o notes.txt") == refused
+    expect read_file("notes.txt") == "Ask about the north wall.\n"
+    expect_bad_top("Brook Side", three_dated, against_dates)
+  })
+}
+
+test "a mistake in the counts is reported before a missing --top or a taken --out" with scenarios {
+  with_tool(() => {
+    expect run_command("- --top Hillside -o counts.csv", input: "section,year,Urn\nA,1\n")
+      == CommandResult { exit_code: 1, stderr: "seriate: line 2: expected 3 cells, but found 2\n" }
+  })
+}
+
+const three_sections_chart: [u8] = embed "fixtures/three-sections.svg"
+
+test "a small chart is drawn exactly, with its estimate, its star and an escaped style"
+    with scenarios {
+  with_tool(() => {
+    file = """
+      section,year,Urn & willow,Skull,Cherub
+      Brook Side,after 1830,400,0,0
+      Knoll,1722,0,12,0
+      Elm Row,,100,100,100
+      """
+    expect run_command("- --title 'Old Hill'", input: file).stdout.bytes == three_sections_chart
   })
 }
 
