@@ -170,17 +170,25 @@ pub spec fn is_reverse(turned: Chart, chart: Chart) -> Bool {
     and turned.settings == chart.settings
 }
 
-// Returns the chart the way up that leaves `row` no lower than the middle. That's none if it would
+// The section has no more rows above it than below it.
+pub spec fn is_in_upper_half(section: Section, chart: Chart) -> Bool {
+  any above, row in chart.rows {
+    row.section == section and above <= chart.rows.size - 1 - above
+  }
+}
+
+// Returns the chart the way up that leaves `top` no lower than the middle. That's none if it would
 // have to be turned over and has a direction, since later dates would then be above earlier ones.
-pub fn Chart.with_top(self, row: Size) -> Chart? {
-  require row < @rows.size
-  claim (result is none) == (2 * row >= @rows.size and @direction is :oldest_first)
+pub fn Chart.with_top(self, top: Section) -> Chart? {
+  proved require any row in @rows { row.section == top }
+  claim (result is none) == (not is_in_upper_half(top, self) and @direction is :oldest_first)
   claim if result is some(chart) {
-    if 2 * row < @rows.size { identical(chart, self) } else { is_reverse(chart, self) }
+    is_in_upper_half(top, chart)
+      and if is_in_upper_half(top, self) { identical(chart, self) } else { is_reverse(chart, self) }
   }
 
-  (above, below) = (row, @rows.size - 1 - row)
-  if above <= below { return self }
+  upper_half = @rows[..@rows.size.ceil_div(2)]
+  if upper_half.any(row => row.section == top) { return self }
   if @direction is :unknown { @turned_over() } else { none }
 }
 

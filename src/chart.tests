@@ -8,6 +8,8 @@ fn chart_of(rows: Str, seed: Int = 1) -> Chart {
   })
 }
 
+fn Chart.with_top_row(self, at: Size) -> Chart? { @with_top(@rows[at].section) }
+
 fn Chart.names(self) -> Text { @rows.map(row => row.section.name).join(" ") }
 
 test "two different years put the oldest section first, and the styles follow" {
@@ -72,26 +74,28 @@ test "the seed chooses among the chart's equally good orders" {
 
 const undated_run = "A,,5,,5,90\nB,,90,,0,10\nC,,0,,90,10\nD,,0,,50,50"
 
-fn Chart.upside_down(self) -> Chart { @with_top(@rows.size - 1) else panic("it has no direction") }
+fn Chart.upside_down(self) -> Chart {
+  @with_top_row(@rows.size - 1) else panic("it has no direction")
+}
 
 fn Chart.styles(self) -> Text { @columns.map(column => column.name).join(" ") }
 
 test "a chart is turned over only for a row that's below the middle" {
   even = chart_of(undated_run)
-  expect even.with_top(each(0, 1))?.names() == "B A D C"
-  expect even.with_top(each(2, 3))?.names() == "C D A B"
+  expect even.with_top_row(each(0, 1))?.names() == "B A D C"
+  expect even.with_top_row(each(2, 3))?.names() == "C D A B"
 
   odd = chart_of(undated_run + "\nE,,50,,0,50")
-  expect odd.with_top(2)?.names() == "B E A D C"
-  expect odd.with_top(3)?.names() == "C D A E B"
+  expect odd.with_top_row(2)?.names() == "B E A D C"
+  expect odd.with_top_row(3)?.names() == "C D A E B"
 }
 
-expect chart_of("Only,,1,,,").with_top(0)?.names() == "Only"
+expect chart_of("Only,,1,,,").with_top_row(0)?.names() == "Only"
 
 test "a chart with a direction is never turned over" {
   chart = chart_of("A,,5,,5,90\nB,1820,90,,0,10\nC,,0,,90,10\nD,1750,0,,50,50")
-  expect chart.with_top(each(0, 1))?.names() == "C D A B"
-  expect chart.with_top(each(2, 3)) is none
+  expect chart.with_top_row(each(0, 1))?.names() == "C D A B"
+  expect chart.with_top_row(each(2, 3)) is none
 }
 
 test "the styles flourish from the new top, and one with no stones is still last" {

@@ -97,7 +97,9 @@ test "the table says what the chart shows" (tallies: Tallies, tenths: Tenths, se
   found =
     chart.arrange(survey.parse(file), Settings { seed, resamples: 20, tolerance: 10 * tenths })
   expect_agreement(found)
-  if found.with_top(tallies.size - 1) is some(turned) { expect_agreement(turned) }
+  if found.with_top(found.rows[tallies.size - 1].section) is some(turned) {
+    expect_agreement(turned)
+  }
 }
 
 fn expect_agreement(arranged: Chart) {

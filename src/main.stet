@@ -2,11 +2,11 @@
 import cli
 import io
 import system
-import ./chart
+import ./chart { Chart }
 import ./doubt
 import ./listing
 import ./picture
-import ./survey
+import ./survey { Section, Survey }
 
 // Orders cemetery sections by the rise and fall of their gravestone styles.
 data Options {
@@ -24,6 +24,19 @@ Options is cli.Cli {
   file as "FILE", out as "-o --out", is_table as "--table", top as "--top NAME"
 }
 
+// What the command gives, and the messages' words for it and for what a file must be to make way.
+table Output | noun: LogLine | replaceable: LogLine {
+  chart      | "chart"       | "a chart"
+  table      | "table"       | "empty"
+}
+
+fn Options.output(self) -> Output {
+  if @is_table { :table } else { :chart }
+}
+
+// The section that --top names, and that name as it was typed.
+type Top { section: Section, typed: Text }
+
 type Failure =
   | unreadable(io.Error)
   | mistake(survey.Mistake)
@@ -32,149 +45,88 @@ type Failure =
   | out_is_taken
   | unwritten(io.Error)
 
-// Saving the chart or the table is the only write, and it's only made where `may_replace` allowed
-// it.
-claim never uses files except [files.read, io.save_or_print]
-
-claim before io.save_or_print(out, _) {
-  if out is some(path) {
-    if listing.write called {
-      last may_replace(path, true) returned true
-    } else {
-      last may_replace(path, false) returned true
-    }
-  }
-}
-
-// Totals are never drawn or listed as a section or a style.
-claim before picture.draw(drawn, _) { has_no_totals(drawn) }
-claim before listing.write(listed) { has_no_totals(listed) }
-
-spec fn has_no_totals(arranged: chart.Chart) -> Bool {
-  (every row in arranged.rows { not survey.is_total(row.section.name) })
-    and every column in arranged.columns { not survey.is_total(column.name) }
-}
-
-// Nor is a section that nothing can place.
-claim before picture.draw(drawn, _) { has_no_lone_section(drawn) }
-claim before listing.write(listed) { has_no_lone_section(listed) }
-
-spec fn has_no_lone_section(arranged: chart.Chart) -> Bool {
-  survey.can_be_placed(arranged.rows.map(row => row.section))
-}
-
-// The section that --top names is never below the middle.
-spec fn follows_top(arranged: chart.Chart, top: Text?) -> Bool {
-  if top is some(name) { is_in_upper_half(name, arranged) }
-}
-
-spec fn is_in_upper_half(name: Str, arranged: chart.Chart) -> Bool {
-  any above, row in arranged.rows {
-    row.section.is_named(name) and above <= arranged.rows.size - 1 - above
-  }
-}
-
 fn main() -> u8 {
   options = cli.read<Options>("seriate") catch e { return cli.report(e) }
-  run(options) catch failure {
-    return match failure {
-      :mistake(mistake) => io.report(1, "seriate: {system.unquoted_line(mistake.message)}")
-      :unreadable(e) => io.report(2, "seriate: {e}")
-      :top_is_missing(name) => report_top(name, "no section has that name")
-      :top_is_against_dates(name) => report_top(
-        name,
-        "it's below the middle, and the known dates put the older sections at the top",
-      )
-      :out_is_taken if options.is_table =>
-        io.report(2, "seriate: --out would overwrite a file that isn't empty")
-      :out_is_taken => io.report(2, "seriate: --out would overwrite a file that isn't a chart")
-      :unwritten(e) if options.is_table => io.report(3, "seriate: the table wasn't written: {e}")
-      :unwritten(e) => io.report(3, "seriate: the chart wasn't written: {e}")
-    }
-  }
-
+  run(options) catch failure { return report(failure, options.output()) }
   0
 }
 
-fn report_top(name: Str, reason: Str) -> u8 {
-  message = "--top \"{name}\" can't be used: {reason}"
-  io.report(2, "seriate: {system.unquoted_line(message)}")
-}
-
+// The order of these steps decides which refusal comes first. The search can take minutes, so
+// whatever can be checked without it is checked before it.
 fn run(options: Options) {
-  claim before picture.draw(drawn, _) { has_no_totals(drawn) and follows_top(drawn, options.top) }
-  claim before listing.write(listed) { has_no_totals(listed) and follows_top(listed, options.top) }
-
-  claim before picture.draw(drawn, _) { has_no_lone_section(drawn) }
-  claim before listing.write(listed) { has_no_lone_section(listed) }
-
-  // --top only ever turns the whole order over.
-  claim before picture.draw(drawn, _) {
-    any chart.arrange(_, _) returned first {
-      identical(drawn, first) or (options.top is not none and chart.is_reverse(drawn, first))
-    }
-  }
-
-  claim before listing.write(listed) {
-    any chart.arrange(_, _) returned first {
-      identical(listed, first) or (options.top is not none and chart.is_reverse(listed, first))
-    }
-  }
+  Options { seed, resamples, tolerance, .. } = options
+  (out, output) = (options.out?.path(), options.output())
 
   input = io.reader_or_stdin(options.file.path()).read_all() catch e { fail Failure.unreadable(e) }
   counted = survey.parse(input) catch e { fail Failure.mistake(e) }
-  if options.top is some(name) and not counted.sections.any(section => section.is_named(name)) {
-    fail Failure.top_is_missing(name)
-  }
+  top = find_top(counted, options.top)
+  check_out(out, output)
 
-  out = options.out?.path()
-  check_out(out, options.is_table)
-
-  Options { seed, resamples, tolerance, .. } = options
   found = chart.arrange(counted, chart.Settings { seed, resamples, tolerance })
-  prove has_no_totals(found)
-  arranged = if options.top is some(name) { apply_top(found, name) } else { found }
-  text = if options.is_table {
-    listing.write(arranged)
-  } else {
-    picture.draw(arranged, options.title)
-  }
+  prove has_no_totals(found)  // Without this repeat, the rule on totals needs a long search.
+  shown = apply_top(found, top)
+  text = render(shown, options)
 
-  // The search can take minutes, and another run may have saved a table there meanwhile.
-  check_out(out, options.is_table)
+  // Another run may have saved a table there during the search.
+  check_out(out, output)
   io.save_or_print(out, add => add(text)) catch e { fail Failure.unwritten(e) }
 }
 
-fn apply_top(found: chart.Chart, name: Str) -> chart.Chart {
-  claim if succeeds { is_in_upper_half(name, result) }
-  claim if succeeds { identical(result, found) or chart.is_reverse(result, found) }
-  claim if succeeds and has_no_totals(found) { has_no_totals(result) }
-  claim if succeeds and has_no_lone_section(found) { has_no_lone_section(result) }
+fn find_top(counted: Survey, name: Text?) -> Top? {
+  typed = try name
+  section = counted.sections.first_where(each => each.is_named(typed))
+    else fail Failure.top_is_missing(typed)
+  Top { section, typed }
+}
 
-  at = found.rows.find_where(row => row.section.is_named(name))
-    else panic("every section has a row")
-  arranged = found.with_top(at) else fail Failure.top_is_against_dates(name)
+fn apply_top(found: Chart, top: Top?) -> Chart {
+  proved require if top is some(named) {
+    any row in found.rows { row.section == named.section }
+  }
+
+  // These repeat three of the rules on `render`, below, which can't be proved without them.
+  claim if succeeds and has_no_lone_section(found) { has_no_lone_section(result) }
+  claim if succeeds and top is some(named) { chart.is_in_upper_half(named.section, result) }
+  claim if succeeds {
+    identical(result, found) or (top is not none and chart.is_reverse(result, found))
+  }
+
+  Top { section, typed } = top else return found
+  arranged = found.with_top(section) else fail Failure.top_is_against_dates(typed)
+
+  // A chart that's turned over has the same sections, so none of them is newly alone.
   prove is_permutation(arranged.rows, found.rows)
   proof permutation_map(arranged.rows, found.rows, row => row.section)
   arranged
 }
 
-fn check_out(out: Path?, is_table: Bool) {
+fn render(shown: Chart, options: Options) -> Text {
+  // So the rules on `render`, below, are about just what's drawn or listed.
+  claim before picture.draw(drawn, _) { identical(drawn, shown) }
+  claim before listing.write(listed) { identical(listed, shown) }
+
+  match options.output() {
+    :chart => picture.draw(shown, options.title)
+    :table => listing.write(shown)
+  }
+}
+
+fn check_out(out: Path?, output: Output) {
   path = out else return
-  is_free = may_replace(path, is_table) catch e { fail Failure.unwritten(e) }
+  is_free = may_replace(path, output) catch e { fail Failure.unwritten(e) }
   if not is_free { fail Failure.out_is_taken }
 }
 
 // The counts may have come through standard input, converted on the way from a file of any format.
 // And staff add notes to tables. So the only contents that are safe to replace are an earlier
 // chart's, and only another chart takes their place.
-fn may_replace(path: Path, is_table: Bool) -> Bool {
+fn may_replace(path: Path, output: Output) -> Bool {
   // Only what was seen allows it, and never a failure to look.
   claim if succeeds and result {
     any io.stat(looked_at) returned found {
       looked_at == path
         and if found is some(seen) and seen.kind is :file and seen.size > 0 {
-          not is_table and any io.read(opened, _) returned contents {
+          output is :chart and any io.read(opened, _) returned contents {
             opened == path and picture.is_drawing(contents)
           }
         }
@@ -182,5 +134,78 @@ fn may_replace(path: Path, is_table: Bool) -> Bool {
   }
 
   stat = io.stat(path) else return true
-  stat.kind is not :file or stat.size == 0 or (not is_table and picture.is_drawing(io.read(path)))
+  if stat.kind is not :file or stat.size == 0 { return true }
+  output is :chart and picture.is_drawing(io.read(path))
+}
+
+// Prints the message, and returns the exit code.
+fn report(failure: Failure, output: Output) -> u8 {
+  match failure {
+    :mistake(mistake) => io.report(1, "seriate: {system.unquoted_line(mistake.message)}")
+    :unreadable(e) => io.report(2, "seriate: {e}")
+    :top_is_missing(name) => report_top(name, "no section has that name")
+    :top_is_against_dates(name) => report_top(
+      name,
+      "it's below the middle, and the known dates put the older sections at the top",
+    )
+    :out_is_taken =>
+      io.report(2, "seriate: --out would overwrite a file that isn't {output.replaceable}")
+    :unwritten(e) => io.report(3, "seriate: the {output.noun} wasn't written: {e}")
+  }
+}
+
+fn report_top(name: Str, reason: Str) -> u8 {
+  message = "--top \"{name}\" can't be used: {reason}"
+  io.report(2, "seriate: {system.unquoted_line(message)}")
+}
+
+// The rest of this file has the rules for the whole program.
+
+// Every chart and table comes from `render`, so each rule on what they show is only stated once.
+claim never uses picture.draw except [render]
+claim never uses listing.write except [render]
+
+// Totals are never shown as a section or a style.
+claim before render(shown, _) { has_no_totals(shown) }
+
+// Nor is a section that nothing can place.
+claim before render(shown, _) { has_no_lone_section(shown) }
+
+// The section that --top names is never below the middle.
+claim before render(shown, options) {
+  if options.top is some(name) {
+    any row in shown.rows {
+      row.section.is_named(name) and chart.is_in_upper_half(row.section, shown)
+    }
+  }
+}
+
+// --top only ever turns the whole order over.
+claim before render(shown, options) {
+  any chart.arrange(_, _) returned found {
+    identical(shown, found) or (options.top is not none and chart.is_reverse(shown, found))
+  }
+}
+
+// Saving the chart or the table is the only write, and it's only made where `may_replace` allowed
+// it.
+claim never uses files except [files.read, io.save_or_print]
+
+claim before io.save_or_print(out, _) {
+  if out is some(path) {
+    if listing.write called {
+      last may_replace(path, :table) returned true
+    } else {
+      last may_replace(path, :chart) returned true
+    }
+  }
+}
+
+spec fn has_no_totals(arranged: Chart) -> Bool {
+  (every row in arranged.rows { not survey.is_total(row.section.name) })
+    and every column in arranged.columns { not survey.is_total(column.name) }
+}
+
+spec fn has_no_lone_section(arranged: Chart) -> Bool {
+  survey.can_be_placed(arranged.rows.map(row => row.section))
 }

@@ -343,7 +343,7 @@ test "a chart that's turned over says the same, from the other end" (
   settings = Settings { seed, resamples: 20, tolerance: 5 * tolerance }
   found = chart.arrange(survey.parse(file_of(tallies)), settings)
   bottom = tallies.size - 1
-  turned = found.with_top(bottom) else panic("it has no direction")
+  turned = found.with_top(found.rows[bottom].section) else panic("it has no direction")
   (upright, drawing) = (draw(found, "Title"), draw(turned, "Title"))
 
   expect rows_in(drawing) == rows_in(upright).reversed()
