@@ -58,7 +58,7 @@ fn reorder(shares: Shares, dates: [Date], edit rng: Rng) -> List<Size> {
   // A search that only began from the chart's order would miss the doubt that lies far from it.
   found = search.best_order(shares, dates, starts, edit rng)
   charted = List<Size>.filled_by(dates.size, row => row)
-  search.improve(found, [charted], shares, dates, edit rng)
+  search.best_from_leads(found, [charted], shares, dates, edit rng)
 }
 
 // Each section has a row to itself, and none is above one whose date is wholly earlier.

@@ -1,4 +1,15 @@
 // Searches for the order with the least dips, among those that keep the known dates.
+//
+// The search has two stages, and this file has them in turn.
+// 1. `best_from_random_starts` settles many random orders by moving one section at a time
+//    (`settle_sections`), and keeps the best. That finds the broad order, but can leave a whole run
+//    of sections upside down or out of place.
+// 2. `best_from_leads` settles a few promising orders by moving whole blocks as well
+//    (`settle_blocks`). Those leads are the first stage's order, and some that `grow` builds
+//    outward from the dated sections. doubt.stet runs this stage again, with the chart's order as
+//    its lead.
+//
+// Every choice by chance comes from `rng`, so drawing from it in another order changes the charts.
 import random { Rng }
 import ./dates { Date, is_later, keeps_dates, sort_dated, undated }
 import ./spindles { Shares, places_in }
@@ -6,7 +17,7 @@ import ./spindles { Shares, places_in }
 // On made-up cemeteries, more passes than this found no better orders.
 const rough_passes = 4
 
-// An order that's grown and regrouped takes about as long as two starts.
+// An order that's grown and then settled takes about as long as two starts.
 const starts_per_grown_order = 8
 
 // The order holds each section number below `size` exactly once.
@@ -18,57 +29,21 @@ pub fn best_order(shares: Shares, dates: [Date], starts: Int, edit rng: Rng) -> 
   claim is_order(result, dates.size)
   claim keeps_dates(result, dates)
 
-  found = best_settled(shares, dates, starts, edit rng)
+  found = best_from_random_starts(shares, dates, starts, edit rng)
   var leads: List<List<Size>> = [found]
   for _ in 0..starts / starts_per_grown_order { leads.push(grow(shares, dates, edit rng)) }
-  improve(found, leads, shares, dates, edit rng)
+  best_from_leads(found, leads, shares, dates, edit rng)
 }
 
-// Regroups each of `leads`, and returns the best of them if it has less dips than `found`. A tie
-// goes to `found`, so that the choice of leads doesn't favor one of several equally good orders.
-pub fn improve(
-  found: [Size],
-  leads: [List<Size>],
-  shares: Shares,
-  dates: [Date],
-  edit rng: Rng,
-) -> List<Size> {
-  proved require is_order(found, dates.size) and keeps_dates(found, dates)
-  proved require every lead in leads { is_order(lead, dates.size) }
-  claim is_order(result, dates.size)
-  claim keeps_dates(result, dates)
-  claim every lead in leads {
-    if keeps_dates(lead, dates) and shares.dips(lead) returns limit { shares.dips(result) <= limit }
-  }
-
-  var better = List<List<Size>>(), least = shares.dips(found)
-  for at, lead in leads {
-    // Whichever order would be returned has the least dips so far, and no lead so far has less.
-    invariant if better.is_empty() { shares.dips(found) == least }
-    invariant every tied in better {
-      is_order(tied, dates.size) and keeps_dates(tied, dates) and shares.dips(tied) == least
-    }
-
-    invariant every done in leads[..at] {
-      if keeps_dates(done, dates) and shares.dips(done) returns limit { least <= limit }
-    }
-
-    regrouped = regroup(lead, shares, dates, edit rng)
-    proof permutation_transitive(regrouped, lead, range_list(0, dates.size))
-
-    dips = shares.dips(regrouped)
-    if dips < least {
-      (better, least) = ([regrouped], dips)
-    } else if dips == least and not better.is_empty() {
-      better.push_unique(regrouped)
-    }
-  }
-
-  if better.is_empty() { copy found } else { better[rng.below(better.size)] }
-}
+// The first stage moves single sections.
 
 // Returns the best order that's reached from `starts` random ones, by moving one section at a time.
-fn best_settled(shares: Shares, dates: [Date], starts: Int, edit rng: Rng) -> List<Size> {
+fn best_from_random_starts(
+  shares: Shares,
+  dates: [Date],
+  starts: Int,
+  edit rng: Rng,
+) -> List<Size> {
   claim is_order(result, dates.size)
   claim keeps_dates(result, dates)
 
@@ -99,7 +74,7 @@ fn best_settled(shares: Shares, dates: [Date], starts: Int, edit rng: Rng) -> Li
       // Reversing only rearranges the sections.
       proof permutation_transitive(order.reversed(), order, range_list(0, dates.size))
       order.reverse()
-      settled = settle(order, shares, dates, edit rng)
+      settled = settle_sections(order, shares, dates, edit rng)
       proof permutation_transitive(settled, order, range_list(0, dates.size))
 
       dips = shares.dips(settled)
@@ -112,15 +87,6 @@ fn best_settled(shares: Shares, dates: [Date], starts: Int, edit rng: Rng) -> Li
   }
 
   best[rng.below(best.size)]
-}
-
-fn random_order(size: Size, edit rng: Rng) -> List<Size> {
-  claim is_order(result, size)
-
-  var order = List<Size>.filled_by(size, section => section)
-  prove order == range_list(0, size)
-  rng.shuffle(edit order)
-  order
 }
 
 // Repeatedly moves each section toward where its styles are centered. This finds the broad sweep of
@@ -162,44 +128,8 @@ fn unfolding_passes(shares: Shares, sections: Size, attempt: Size) -> Int {
   (3 * longest_run * longest_run) >> (attempt % 4)
 }
 
-// Orders the dated sections, and then fits the others in one at a time. Where periods share no
-// style, this keeps each one around its own dates, which a start that ignores the dates seldom
-// does.
-fn grow(shares: Shares, dates: [Date], edit rng: Rng) -> List<Size> {
-  claim is_order(result, dates.size)
-
-  turns = outward_from_dates(shares, dates, edit rng)
-  dated = dates.count(date => date != undated)
-  var order = settle(turns[..dated], shares, dates, edit rng)
-  for at in dated..turns.size {
-    invariant is_permutation(order, turns[..at])
-
-    order.push(turns[at])
-    _ = reinsert(edit order, turns[at], shares, dates, edit rng)
-  }
-
-  order
-}
-
-// Lists the dated sections first, and after them always the one that's most like any so far.
-fn outward_from_dates(shares: Shares, dates: [Date], edit rng: Rng) -> List<Size> {
-  claim is_order(result, dates.size)
-
-  var turns = random_order(dates.size, edit rng)
-  var distances = dates.map(date => if date == undated { Int.max_value() } else { -1 })
-  for at in 0..turns.size {
-    nearest = turns[at..].find_min_by(section => distances[section]) else panic("one is left")
-    turns.swap(at, at + nearest)
-    for other in turns[at + 1..] {
-      distances[other] = min(distances[other], shares.distance(turns[at], other))
-    }
-  }
-
-  turns
-}
-
 // Puts the dated sections in order, and then moves one section at a time until no move helps.
-fn settle(start: [Size], shares: Shares, dates: [Date], edit rng: Rng) -> List<Size> {
+fn settle_sections(start: [Size], shares: Shares, dates: [Date], edit rng: Rng) -> List<Size> {
   claim is_permutation(result, start)
   claim keeps_dates(result, dates)
 
@@ -212,7 +142,7 @@ fn settle(start: [Size], shares: Shares, dates: [Date], edit rng: Rng) -> List<S
   while has_improved {
     has_improved = false
     for section in turns {
-      if reinsert(edit order, section, shares, dates, edit rng) { has_improved = true }
+      if move_section(edit order, section, shares, dates, edit rng) { has_improved = true }
     }
   }
 
@@ -220,7 +150,7 @@ fn settle(start: [Size], shares: Shares, dates: [Date], edit rng: Rng) -> List<S
 }
 
 // Moves a section to the best row that its date allows. Returns true if that lessened the dips.
-fn reinsert(
+fn move_section(
   edit order: List<Size>,
   section: Size,
   shares: Shares,
@@ -243,10 +173,91 @@ fn reinsert(
   costs[to] < costs[from]
 }
 
+// The second stage moves whole blocks.
+
+// Settles each of `leads`, and returns the best of them if it has less dips than `found`. A tie
+// goes to `found`, so that the choice of leads doesn't favor one of several equally good orders.
+pub fn best_from_leads(
+  found: [Size],
+  leads: [List<Size>],
+  shares: Shares,
+  dates: [Date],
+  edit rng: Rng,
+) -> List<Size> {
+  proved require is_order(found, dates.size) and keeps_dates(found, dates)
+  proved require every lead in leads { is_order(lead, dates.size) }
+  claim is_order(result, dates.size)
+  claim keeps_dates(result, dates)
+  claim every lead in leads {
+    if keeps_dates(lead, dates) and shares.dips(lead) returns limit { shares.dips(result) <= limit }
+  }
+
+  var better = List<List<Size>>(), least = shares.dips(found)
+  for at, lead in leads {
+    // Whichever order would be returned has the least dips so far, and no lead so far has less.
+    invariant if better.is_empty() { shares.dips(found) == least }
+    invariant every tied in better {
+      is_order(tied, dates.size) and keeps_dates(tied, dates) and shares.dips(tied) == least
+    }
+
+    invariant every done in leads[..at] {
+      if keeps_dates(done, dates) and shares.dips(done) returns limit { least <= limit }
+    }
+
+    settled = settle_blocks(lead, shares, dates, edit rng)
+    proof permutation_transitive(settled, lead, range_list(0, dates.size))
+
+    dips = shares.dips(settled)
+    if dips < least {
+      (better, least) = ([settled], dips)
+    } else if dips == least and not better.is_empty() {
+      better.push_unique(settled)
+    }
+  }
+
+  if better.is_empty() { copy found } else { better[rng.below(better.size)] }
+}
+
+// Orders the dated sections, and then fits the others in one at a time. Where periods share no
+// style, this keeps each one around its own dates, which a start that ignores the dates seldom
+// does.
+fn grow(shares: Shares, dates: [Date], edit rng: Rng) -> List<Size> {
+  claim is_order(result, dates.size)
+
+  turns = outward_from_dates(shares, dates, edit rng)
+  dated = dates.count(date => date != undated)
+  var order = settle_sections(turns[..dated], shares, dates, edit rng)
+  for at in dated..turns.size {
+    invariant is_permutation(order, turns[..at])
+
+    order.push(turns[at])
+    _ = move_section(edit order, turns[at], shares, dates, edit rng)
+  }
+
+  order
+}
+
+// Lists the dated sections first, and after them always the one that's most like any so far.
+fn outward_from_dates(shares: Shares, dates: [Date], edit rng: Rng) -> List<Size> {
+  claim is_order(result, dates.size)
+
+  var turns = random_order(dates.size, edit rng)
+  var distances = dates.map(date => if date == undated { Int.max_value() } else { -1 })
+  for at in 0..turns.size {
+    nearest = turns[at..].find_min_by(section => distances[section]) else panic("one is left")
+    turns.swap(at, at + nearest)
+    for other in turns[at + 1..] {
+      distances[other] = min(distances[other], shares.distance(turns[at], other))
+    }
+  }
+
+  turns
+}
+
 // Moves whole blocks of sections, and then single ones, until neither helps. A run of sections
-// that's upside down or out of place only gets worse if one of them leaves it, so `settle` can't
-// mend that.
-fn regroup(start: [Size], shares: Shares, dates: [Date], edit rng: Rng) -> List<Size> {
+// that's upside down or out of place only gets worse if one of them leaves it, so
+// `settle_sections` can't mend that.
+fn settle_blocks(start: [Size], shares: Shares, dates: [Date], edit rng: Rng) -> List<Size> {
   claim is_permutation(result, start)
   claim keeps_dates(result, dates)
   claim if keeps_dates(start, dates) and shares.dips(start) returns limit {
@@ -258,7 +269,7 @@ fn regroup(start: [Size], shares: Shares, dates: [Date], edit rng: Rng) -> List<
   loop {
     var moved = copy order
     for row in 1..moved.size { move_block(edit moved, row, shares, dates, edit rng) }
-    settled = settle(moved, shares, dates, edit rng)
+    settled = settle_sections(moved, shares, dates, edit rng)
 
     // An equally good order is taken too, so that a block that fits in two ways is seen in both.
     (before, after) = (shares.dips(order), shares.dips(settled))
@@ -310,6 +321,17 @@ fn block_around(row: Size, order: [Size], shares: Shares) -> (Size, Size)? {
 
   while end < order.size and shares.distance(order[end - 1], order[end]) <= step { end += 1 }
   (from, end)
+}
+
+// Both stages use the rest.
+
+fn random_order(size: Size, edit rng: Rng) -> List<Size> {
+  claim is_order(result, size)
+
+  var order = List<Size>.filled_by(size, section => section)
+  prove order == range_list(0, size)
+  rng.shuffle(edit order)
+  order
 }
 
 // Returns the position of the least cost, with the same chance for each of several that tie.

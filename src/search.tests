@@ -131,7 +131,7 @@ test "a split pair joins up above the dated sections as often as below" {
   shares = Shares.of([[90, 10, 0, 0], [10, 90, 0, 0], [0, 0, 90, 10], [0, 0, 10, 90]])
   var above = 0, rng = random.new(1)
   for _ in 0..1000 {
-    if settle([2, 0, 1, 3], shares, in_years([1700, 1720, none, none]), edit rng)[0] != 0 {
+    if settle_sections([2, 0, 1, 3], shares, in_years([1700, 1720, none, none]), edit rng)[0] != 0 {
       above += 1
     }
   }
@@ -162,7 +162,7 @@ fn periods_of(sizes: [Size]) -> Shares {
 test "a period that's upside down around its dates is turned over" {
   dates = in_years([none, none, 1700, 1701, none, none, 1750, 1751])
   var rng = random.new(each(1..5))
-  expect regroup([5, 4, 2, 3, 1, 0, 6, 7], periods_of([6, 2]), dates, edit rng)
+  expect settle_blocks([5, 4, 2, 3, 1, 0, 6, 7], periods_of([6, 2]), dates, edit rng)
     == [0, 1, 2, 3, 4, 5, 6, 7]
 }
 
@@ -170,7 +170,7 @@ test "a block that fits in several places goes to each of them, either way up" {
   dates = in_years([1700, 1701, 1750, 1751, none, none])
   var seen = Set<List<Size>>(), rng = random.new(1)
   for _ in 0..100 {
-    seen.add(regroup([0, 1, 2, 3, 4, 5], periods_of([2, 2, 2]), dates, edit rng))
+    seen.add(settle_blocks([0, 1, 2, 3, 4, 5], periods_of([2, 2, 2]), dates, edit rng))
   }
 
   expect seen == Set.of(all_orders(dates).filter(order => periods_of([2, 2, 2]).dips(order) == 0))
@@ -196,8 +196,8 @@ test "moving a block keeps the dates, and never adds to the dips" (
 test "a lead only replaces the order that was found if it's better" {
   (shares, dates) = (periods_of([3]), in_years([none, none, none]))
   var rng = random.new(each(1..9))
-  expect improve([2, 1, 0], [[0, 1, 2]], shares, dates, edit rng) == [2, 1, 0]
-  expect shares.dips(improve([1, 2, 0], [[0, 1, 2]], shares, dates, edit rng)) == 0
+  expect best_from_leads([2, 1, 0], [[0, 1, 2]], shares, dates, edit rng) == [2, 1, 0]
+  expect shares.dips(best_from_leads([1, 2, 0], [[0, 1, 2]], shares, dates, edit rng)) == 0
 }
 
 test "an order that's grown keeps each period around its own dates" {
