@@ -164,10 +164,7 @@ fn move_section(
   order.remove(from)
   costs = shares.insertion_costs(section, order)
 
-  var first = from, last = from
-  while first > 0 and not is_later(dates[section], dates[order[first - 1]]) { first -= 1 }
-  while last < order.size and not is_later(dates[order[last]], dates[section]) { last += 1 }
-
+  (first, last) = allowed_rows(dates[section], dates[section], from, order, dates)
   to = first + pick_cheapest(costs[first..=last], edit rng)
   order.insert(to, section)
   costs[to] < costs[from]
@@ -242,6 +239,9 @@ fn outward_from_dates(shares: Shares, dates: [Date], edit rng: Rng) -> List<Size
   claim is_order(result, dates.size)
 
   var turns = random_order(dates.size, edit rng)
+
+  // Each section's distance from the nearest that has had its turn. A dated one's is -1 so that it
+  // goes before even an undated twin at 0, since `grow` needs all of the dated ones first.
   var distances = dates.map(date => if date == undated { Int.max_value() } else { -1 })
   for at in 0..turns.size {
     nearest = turns[at..].find_min_by(section => distances[section]) else panic("one is left")
@@ -289,11 +289,11 @@ fn move_block(edit order: List<Size>, row: Size, shares: Shares, dates: [Date], 
   sort_dated(edit turned, dates)
   order.remove_range(from, end)
 
+  // The block's greatest first year says how far up it can go, and its least last year how far
+  // down. Each is a date with one open end, since as one date they would often run backward.
   latest = Date { first: block.filter_map(section => dates[section].first).max() }
   earliest = Date { last: block.filter_map(section => dates[section].last).min() }
-  var first = from, last = from
-  while first > 0 and not is_later(latest, dates[order[first - 1]]) { first -= 1 }
-  while last < order.size and not is_later(dates[order[last]], earliest) { last += 1 }
+  (first, last) = allowed_rows(latest, earliest, from, order, dates)
 
   upright_costs = shares.block_costs(block, order)[first..=last]
   turned_costs = shares.block_costs(turned, order)[first..=last]
@@ -324,6 +324,22 @@ fn block_around(row: Size, order: [Size], shares: Shares) -> (Size, Size)? {
 }
 
 // Both stages use the rest.
+
+// Returns the first and last rows of `others` at which the sections that were taken out at `from`
+// can go back in. They can't rise past a section that `latest` is later than, or sink past one
+// that's later than `earliest`.
+fn allowed_rows(
+  latest: Date,
+  earliest: Date,
+  from: Size,
+  others: [Size],
+  dates: [Date],
+) -> (Size, Size) {
+  var first = from, last = from
+  while first > 0 and not is_later(latest, dates[others[first - 1]]) { first -= 1 }
+  while last < others.size and not is_later(dates[others[last]], earliest) { last += 1 }
+  (first, last)
+}
 
 fn random_order(size: Size, edit rng: Rng) -> List<Size> {
   claim is_order(result, size)

@@ -122,6 +122,9 @@ pub fn Shares.distance(self, one: Size, other: Size) -> Int {
 //
 // That works because an outline's area is the sum of the running maximum from the top and the one
 // from the bottom, less an amount that's the same for every order.
+//
+// `block_costs` of one section would pick the same rows. This is kept for speed: it's the search's
+// inner loop, and with `block_costs` in its place 100 sections took about 1.7 times as long.
 pub fn Shares.insertion_costs(self, section: Size, others: [Size]) -> List<Int> {
   var costs = List.filled(others.size + 1, 0)
   for shares in @by_style {
