@@ -31,10 +31,7 @@ pub type Chart {
   pub readonly estimates: List<Date>,  // each row's earliest and latest years
   pub readonly backward_trials: Size,  // how many resamples came out upside down
   pub readonly settings: Settings,
-  // The trials and the brackets that they gave number the rows as the search found them.
-  trials: ProofOnly<List<Trial>>,
-  found_brackets: ProofOnly<List<Bracket>>,
-  is_turned_over: ProofOnly<Bool>,
+  resampling: ProofOnly<Resampling>,  // where the brackets came from
 }
   // No section is above one whose date is wholly earlier.
   claim every below, lower in @rows {
@@ -57,31 +54,14 @@ pub type Chart {
   claim every row in @rows { row.section.counts.size == @columns.size }
   claim every column in @columns { is_drawn_from(column, @rows) }
   // The doubt comes from resampling these rows, with the settings that the chart names.
-  claim @trials == doubt.run_trials(
-    if @is_turned_over {
-      @rows.reversed().map(row => row.section)
-    } else {
-      @rows.map(row => row.section)
-    },
-    @settings.resamples,
-    @settings.seed,
-  )
-  claim @trials.size == @settings.resamples
-  claim covers_every_change(@found_brackets, @trials, @rows.size, @settings.tolerance)
-  claim every bracket in @found_brackets {
-    is_earned(bracket, @trials, @rows.size, @settings.tolerance)
-  }
-  claim if @is_turned_over {
-    are_turned_over(@brackets, @found_brackets, @rows.size)
-  } else {
-    @brackets == @found_brackets
-  }
+  claim @resampling.settings == @settings
+  claim is_resampling_of(@resampling, @rows, @brackets)
+  claim @backward_trials == @resampling.trials.count(trial => trial.runs_backward())
   // A bracket never puts in doubt what the dates of its two ends have settled.
   claim every bracket in @brackets {
     bracket.first < bracket.last < @rows.size
       and not is_wholly_earlier(@rows[bracket.first].section.date, @rows[bracket.last].section.date)
   }
-  claim @backward_trials == @trials.count(trial => trial.runs_backward())
   // Estimates come from the known dates. Without a direction, a section has only its own.
   claim @estimates.size == @rows.size
   claim every at, years in @estimates {
@@ -94,6 +74,34 @@ pub type Chart {
   }
   // No estimate goes outside its section's own date.
   claim every at, row in @rows { is_within(@estimates[at], row.section.date) }
+
+// The resamples of the sections as the search ordered them, and the brackets that those gave. It
+// stays as it is when a chart is turned over.
+type Resampling {
+  sections: List<Section>,
+  settings: Settings,
+  trials: List<Trial>,
+  brackets: List<Bracket>,
+}
+  claim @trials == doubt.run_trials(@sections, @settings.resamples, @settings.seed)
+  claim @trials.size == @settings.resamples
+  claim covers_every_change(@brackets, @trials, @sections.size, @settings.tolerance)
+  claim every bracket in @brackets {
+    is_earned(bracket, @trials, @sections.size, @settings.tolerance)
+  }
+
+fn Resampling.of(take sections: List<Section>, settings: Settings) -> Resampling {
+  trials = doubt.run_trials(sections, settings.resamples, settings.seed)
+  brackets = doubt.find_brackets(trials, sections.size, settings.tolerance)
+  Resampling { sections, settings, trials, brackets }
+}
+
+// The rows and their brackets are the resampling's, from one end or from the other.
+spec fn is_resampling_of(found: Resampling, rows: [Row], brackets: [Bracket]) -> Bool {
+  (found.sections == rows.map(row => row.section) and brackets == found.brackets)
+    or (found.sections == rows.reversed().map(row => row.section)
+      and are_turned_over(brackets, found.brackets, rows.size))
+}
 
 spec fn is_within(inner: Date, outer: Date) -> Bool {
   (if outer.first is some(bound) { inner.first is some(year) and bound <= year })
@@ -128,8 +136,8 @@ pub fn arrange(survey: Survey, settings: Settings) -> Chart {
   prove range_list(0, dates.size).map(number => survey.sections[number]) == survey.sections
   prove rows.map(row => row.section) == order.map(number => survey.sections[number])
 
-  trials = doubt.run_trials(rows.map(row => row.section), settings.resamples, settings.seed)
-  brackets = doubt.find_brackets(trials, rows.size, settings.tolerance)
+  resampling = Resampling.of(rows.map(row => row.section), settings)
+  Resampling { trials, brackets, .. } = resampling
 
   // A bracket's ends traded places in some trial, and every trial keeps the dates.
   prove every bracket in brackets {
@@ -150,9 +158,7 @@ pub fn arrange(survey: Survey, settings: Settings) -> Chart {
     estimates,
     backward_trials,
     settings,
-    trials: proof_only(trials),
-    found_brackets: proof_only(brackets),
-    is_turned_over: proof_only(false),
+    resampling: proof_only(resampling),
   }
 }
 
@@ -216,7 +222,6 @@ fn Chart.turned_over(self) -> Chart {
     columns,
     brackets: doubt.turn_over(@brackets, rows.size),
     estimates: @estimates.reversed(),
-    is_turned_over: proof_only(not @is_turned_over),
   }
 }
 
