@@ -1,13 +1,19 @@
 // Works out all that the chart says. Where it goes on the page is left to picture.stet.
+//
+// Here `row` is always a Row, `at` is its position from the top, and `number` is its section's
+// position in the survey.
 import random
-import ./dates { Date, fix_direction, is_later, is_wholly_earlier }
+import ./dates { Date, is_direction_known, is_later, is_wholly_earlier }
 import ./doubt { Bracket, Percent, Trial, are_turned_over, covers_every_change, is_earned }
 import ./estimates { estimate, is_earliest, is_in_order, is_latest }
 import ./percent { are_fair, percentages }
 import ./search { is_order }
 import ./spindles { Share, Shares, is_outline, is_share }
-import ./survey { Counts, Section, Survey }
+import ./survey { Section, Survey }
 
+// The chart's search only runs once, so it can afford far more starts than a resample's. A quarter
+// of them are for unfolding long runs, and this leaves a round 100 or so for the other kinds. It
+// isn't finely tuned, but another number can change the chart that a seed gives.
 const starts = 140
 
 // All of the resampled orders are held in memory.
@@ -122,7 +128,7 @@ pub fn arrange(survey: Survey, settings: Settings) -> Chart {
 
   dates = survey.sections.map(section => section.date)
   shares = Shares.of(survey.sections.map(section => section.counts))
-  direction: Direction = if fix_direction(dates) { :oldest_first } else { :unknown }
+  direction: Direction = if is_direction_known(dates) { :oldest_first } else { :unknown }
 
   var rng = random.stream(settings.seed, 0)
   var order = search.best_order(shares, dates, starts, edit rng)
@@ -148,7 +154,7 @@ pub fn arrange(survey: Survey, settings: Settings) -> Chart {
   }
 
   backward_trials = trials.count(trial => trial.runs_backward())
-  columns = columns_of(survey, shares, order)
+  columns = columns_of(survey, shares, order, rows)
   estimates = estimates_of(dates_of(rows), direction, brackets)
   Chart {
     rows,
@@ -209,7 +215,7 @@ fn Chart.turned_over(self) -> Chart {
 
   // Each style still has one column.
   prove columns.map(column => column.style) == @columns.map(column => column.style)
-  sort_columns(edit columns, rows.map(row => row.section.counts))
+  sort_columns(edit columns, rows)
   proof permutation_transitive(
     columns.map(column => column.style),
     @columns.map(column => column.style),
@@ -246,18 +252,18 @@ fn estimates_of(own: [Date], direction: Direction, brackets: [Bracket]) -> List<
 
   match direction {
     :unknown => copy own
-    :oldest_first => List.filled_by(own.size, row => estimate(row, own, brackets))
+    :oldest_first => List.filled_by(own.size, at => estimate(at, own, brackets))
   }
 }
 
-fn columns_of(survey: Survey, shares: Shares, order: [Size]) -> List<Column> {
+fn columns_of(survey: Survey, shares: Shares, order: [Size], rows: [Row]) -> List<Column> {
   require shares.by_style.size == survey.styles.size
   claim is_order(result.map(column => column.style), survey.styles.size)
   claim every column in result {
     survey.styles.get(column.style) == column.name
       and shares.by_style.get(column.style) is some(own)
       and column.bars.size == order.size
-      and (every row, section in order { own.get(section) == column.bars[row] })
+      and (every at, number in order { own.get(number) == column.bars[at] })
       and is_outline(column.outline, column.bars)
   }
 
@@ -268,22 +274,22 @@ fn columns_of(survey: Survey, shares: Shares, order: [Size]) -> List<Column> {
 
   // Each style has one column before the sort, and so after it too.
   prove columns.map(column => column.style) == range_list(0, survey.styles.size)
-  sort_columns(edit columns, order.map(number => survey.sections[number].counts))
+  sort_columns(edit columns, rows)
   columns
 }
 
-// The styles go in the order that they flourish, so that the spindles step across the page. `rows`
-// has each row's counts, from the top down.
-fn sort_columns(edit columns: List<Column>, rows: [Counts]) {
+// The styles go in the order that they flourish, so that the spindles step across the page.
+fn sort_columns(edit columns: List<Column>, rows: [Row]) {
   claim is_permutation(columns, old columns)
   claim is_permutation(
     columns.map(column => column.style),
     (old columns).map(column => column.style),
   )
 
-  centers = Shares.of(rows).style_centers(List.filled_by(rows.size, row => row))
+  places = List.filled_by(rows.size, at => F64(at))
   columns.sort_by(column => {
-    is_absent = rows.all(counts => counts[column.style] == 0)
-    (is_absent, centers[column.style], column.style)
+    // The bars can't tell this, since a share of under a millionth is 0 too.
+    is_absent = rows.all(row => row.section.counts[column.style] == 0)
+    (is_absent, spindles.center(column.bars, places), column.style)
   })
 }

@@ -93,7 +93,7 @@ pub fn sort_dated(edit order: List<Size>, dates: [Date]) {
 
 // Styles rise and fade just the same when an order is read backward. Only two dates that don't
 // overlap can tell which end is older.
-pub fn fix_direction(dates: [Date]) -> Bool {
+pub fn is_direction_known(dates: [Date]) -> Bool {
   claim result == any one in dates {
     any other in dates { is_wholly_earlier(one, other) }
   }

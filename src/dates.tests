@@ -36,14 +36,14 @@ test "a span that overlaps two dates doesn't keep them from trading rows" {
   expect order == [2, 1, 0]
 }
 
-expect not fix_direction(in_years([none, none]))
-expect not fix_direction(in_years([1790, none]))
-expect not fix_direction(in_years([1790, none, 1790]))
-expect fix_direction(in_years([1790, none, 1791]))
-expect not fix_direction([Date { first: 1750, last: 1790 }, Date { first: 1790 }])
-expect not fix_direction([Date { first: 1000 }, Date { first: 9999 }])
-expect not fix_direction([Date { last: 1000 }, Date { last: 9999 }])
-expect fix_direction([Date { first: 1791 }, Date { last: 1790 }])
+expect not is_direction_known(in_years([none, none]))
+expect not is_direction_known(in_years([1790, none]))
+expect not is_direction_known(in_years([1790, none, 1790]))
+expect is_direction_known(in_years([1790, none, 1791]))
+expect not is_direction_known([Date { first: 1750, last: 1790 }, Date { first: 1790 }])
+expect not is_direction_known([Date { first: 1000 }, Date { first: 9999 }])
+expect not is_direction_known([Date { last: 1000 }, Date { last: 9999 }])
+expect is_direction_known([Date { first: 1791 }, Date { last: 1790 }])
 
 expect [Date { first: 1790, last: 1815 }, Date { first: 1830 }, Date { last: 1900 }].map(
   date => date.text()

@@ -1,7 +1,7 @@
 // Finds the sections whose order changes when the counts are resampled.
 import parallel
 import random { Rng }
-import ./dates { Date, fix_direction, is_wholly_earlier, keeps_dates }
+import ./dates { Date, is_direction_known, is_wholly_earlier, keeps_dates }
 import ./resample { redraw }
 import ./search { is_order }
 import ./spindles { Shares }
@@ -24,7 +24,7 @@ pub fn run_trials(rows: [Section], count: Size, seed: Int) -> List<Trial> {
   claim result.size == count
   claim every trial in result { is_possible(trial, rows) }
 
-  has_direction = fix_direction(rows.map(section => section.date))
+  has_direction = is_direction_known(rows.map(section => section.date))
   parallel.filled_by(count, number => {
     // The chart's own search uses stream 0.
     var rng = random.stream(seed, number + 1)
@@ -33,7 +33,7 @@ pub fn run_trials(rows: [Section], count: Size, seed: Int) -> List<Trial> {
 }
 
 fn run_trial(rows: [Section], has_direction: Bool, edit rng: Rng) -> Trial {
-  proved require has_direction == fix_direction(rows.map(section => section.date))
+  proved require has_direction == is_direction_known(rows.map(section => section.date))
   claim is_possible(result, rows)
 
   shares = Shares.of(rows.map(section => redraw(section.counts, edit rng)))

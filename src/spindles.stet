@@ -194,15 +194,18 @@ pub fn Shares.style_centers(self, order: [Size]) -> List<F64> { @centers_among(p
 
 // The same, for sections that may lie between rows. `places` has each one's by its number.
 pub fn Shares.centers_among(self, places: [F64]) -> List<F64> {
-  @by_style.map(shares => {
-    var moment = 0.0, area = 0
-    for section, share in shares {
-      moment += places[section] * F64(share)
-      area += share
-    }
+  @by_style.map(shares => center(shares, places))
+}
 
-    if area == 0 { F64(places.size) } else { moment / F64(area) }
-  })
+// The same, for one style, whose bars stand at those places.
+pub fn center(bars: [Share], places: [F64]) -> F64 {
+  var moment = 0.0, area = 0
+  for at, bar in bars {
+    moment += places[at] * F64(bar)
+    area += bar
+  }
+
+  if area == 0 { F64(places.size) } else { moment / F64(area) }
 }
 
 // Returns each section's row, by its number.
