@@ -19,13 +19,16 @@ pub data Section { name: Text, date: Date, counts: Counts }
 pub data Survey { styles: List<Text>, sections: List<Section> }
   where sections.size > 0 and every section in sections { section.counts.size == styles.size }
 
-// It's matched as the sections' names are with each other, so at most one of them has it.
-pub fn Section.is_named(self, name: Str) -> Bool {
-  unicode.name_key(@name) == unicode.name_key(tidy(name))
-}
+// Two names match if they have the same key, which ignores case and extra spaces.
+fn key_of(name: Str) -> Text { unicode.name_key(tidy(name)) }
+
+fn tidy(cell: Str) -> Text { unicode.words(cell).join(" ") }
+
+// No two sections' names match, so at most one of them has it.
+pub fn Section.is_named(self, name: Str) -> Bool { key_of(@name) == key_of(name) }
 
 // Only the name tells, since real counts can happen to add up.
-pub fn is_total(name: Str) -> Bool { names_of_totals.has(unicode.name_key(tidy(name))) }
+pub fn is_total(name: Str) -> Bool { names_of_totals.has(key_of(name)) }
 
 // Among several sections, each has a date, or a stone of some style that another has a stone of.
 pub spec fn can_be_placed(sections: [Section]) -> Bool {
@@ -41,8 +44,16 @@ pub spec fn can_be_placed(sections: [Section]) -> Bool {
 // What's wrong with the file, in words for the person who has to mend it.
 pub data Mistake { message: Text }
 
-// Which column holds what.
-type Columns { count: Size, section: Size, year: Size, styles: List<Size> }
+fn Mistake.on_line(self, line: Int) -> Mistake { Mistake { message: "line {line}: {@message}" } }
+
+// A row of the file that isn't blank.
+type FileRow { line: Int, cells: List<Text> }
+
+// The columns' names, and which column holds what.
+type Header { names: List<Text>, section: Size, year: Size, styles: List<Size> }
+
+// A section, and the line that it was read from.
+type Listed { line: Int, section: Section }
 
 // Returns the sections in order of name. Staff often list them in the order that they expect, and
 // that mustn't sway the search.
@@ -57,61 +68,27 @@ pub fn parse(bytes: [u8]) -> Survey {
 
   claim if succeeds { can_be_placed(result.sections) }
 
+  rows = read_rows(bytes)
+  first = rows.first() else fail Mistake { message: "the file is empty" }
+  header = parse_header(first.cells) catch e { fail e.on_line(first.line) }
+  listed = parse_sections(rows[1..], header)
+
+  // This comes after every other check, and before the sort, so that the section that's reported is
+  // the first such in the file.
+  refuse_lone_section(listed)
+
+  sections = listed.map(each => each.section).sorted_by(section => section.name[..])
+  Survey { styles: header.styles.map(column => header.names[column]), sections }
+}
+
+fn read_rows(bytes: [u8]) -> List<FileRow> {
   text = bytes.utf8() else fail Mistake { message: "the file isn't UTF-8 text" }
-  rows = read_rows(text) catch e {
+  var reader = csv.reader(text, separator_of(text)), rows = List<FileRow>()
+  while reader.next() catch e {
     fail Mistake { message: "{e.kind.message()}" }.on_line(e.line)
-  }
-
-  (header_line, header) = rows.first() else fail Mistake { message: "the file is empty" }
-  columns = find_columns(header) catch e { fail e.on_line(header_line) }
-
-  var sections = List<Section>(), names = Set<Text>()
-  for (line, cells) in rows[1..] {
-    section = parse_section(cells, header, columns) catch e { fail e.on_line(line) }
-    if not names.add(unicode.name_key(section.name)) {
-      fail Mistake { message: "section \"{section.name}\" is listed twice" }.on_line(line)
-    }
-
-    sections.push(section)
-  }
-
-  if sections.is_empty() {
-    fail Mistake { message: "there are no sections below the header" }
-  }
-
-  if sections.size > 1 and sections.find_where(section => section.is_lone(sections)) is some(at) {
-    advice = "so give it a date or remove its row"
-    message = "section \"{sections[at].name}\" shares no style with the others, {advice}"
-    fail Mistake { message }.on_line(rows[at + 1].0)
-  }
-
-  sections.sort_by(section => section.name[..])
-  Survey { styles: columns.styles.map(column => header[column]), sections }
-}
-
-// It would fit at either end of any order, and so put all of the others under its bracket.
-fn Section.is_lone(self, sections: [Section]) -> Bool {
-  @date == undated and not sections.any(other => other.name != @name and @shares_style(other))
-}
-
-fn Section.shares_style(self, other: Section) -> Bool {
-  for style, count in @counts {
-    if count > 0 and other.counts[style] > 0 { return true }
-  }
-
-  false
-}
-
-fn tidy(cell: Str) -> Text { unicode.words(cell).join(" ") }
-
-fn Mistake.on_line(self, line: Int) -> Mistake { Mistake { message: "line {line}: {@message}" } }
-
-// Returns each row that isn't blank, with its line number.
-fn read_rows(text: Str) -> List<(Int, List<Text>)> {
-  var reader = csv.reader(text, separator_of(text)), rows = List<(Int, List<Text>)>()
-  while reader.next() {
+  } {
     cells = reader.row.map(cell => tidy(cell))
-    if cells.any(cell => not cell.is_empty()) { rows.push((reader.line, cells)) }
+    if cells.any(cell => not cell.is_empty()) { rows.push(FileRow { line: reader.line, cells }) }
   }
 
   rows
@@ -131,28 +108,30 @@ fn separator_of(text: Str) -> csv.Separator {
 fn has_header(text: Str, separator: csv.Separator) -> Bool {
   var reader = csv.reader(text, separator)
   while reader.next() catch _ { return false } {
-    keys = reader.row.map(cell => unicode.name_key(tidy(cell)))
+    keys = reader.row.map(cell => key_of(cell))
     if keys.any(key => not key.is_empty()) { return keys.has("section") and keys.has("year") }
   }
 
   false
 }
 
-fn find_columns(header: [Text]) -> Columns {
+fn parse_header(names: [Text]) -> Header {
   claim if succeeds {
-    every column in result.styles { column < header.size and not is_total(header[column]) }
+    every column in result.styles {
+      column < result.names.size and not is_total(result.names[column])
+    }
   }
 
-  keys = header.map(name => unicode.name_key(name))
+  keys = names.map(name => key_of(name))
   (some(section), some(year)) = (keys.find("section"), keys.find("year"))
     else fail Mistake { message: "the header needs columns named \"section\" and \"year\"" }
 
   var styles = List<Size>()
   for column, key in keys {
     if key.is_empty() { fail Mistake { message: "column {column + 1} has no name" } }
-    refuse_total(header[column], "column", "style")
+    refuse_total(names[column], "column", "style")
     if keys[..column].has(key) {
-      fail Mistake { message: "two columns are named \"{header[column]}\"" }
+      fail Mistake { message: "two columns are named \"{names[column]}\"" }
     }
 
     if column != section and column != year { styles.push(column) }
@@ -162,20 +141,43 @@ fn find_columns(header: [Text]) -> Columns {
     fail Mistake { message: "the header needs a column for each style" }
   }
 
-  Columns { count: header.size, section, year, styles }
+  Header { names, section, year, styles }
 }
 
-fn parse_section(cells: [Text], header: [Text], columns: Columns) -> Section {
-  if cells.size != columns.count {
-    fail Mistake { message: "expected {columns.count} cells, but found {cells.size}" }
+// Returns the sections in the file's order.
+fn parse_sections(rows: [FileRow], header: Header) -> List<Listed> {
+  claim if succeeds {
+    every each in result { not is_total(each.section.name) }
   }
 
-  name = cells[columns.section]
+  if rows.is_empty() {
+    fail Mistake { message: "there are no sections below the header" }
+  }
+
+  var listed = List<Listed>(), keys = Set<Text>()
+  for FileRow { line, cells } in rows {
+    section = parse_section(cells, header) catch e { fail e.on_line(line) }
+    if not keys.add(key_of(section.name)) {
+      fail Mistake { message: "section \"{section.name}\" is listed twice" }.on_line(line)
+    }
+
+    listed.push(Listed { line, section })
+  }
+
+  listed
+}
+
+fn parse_section(cells: [Text], header: Header) -> Section {
+  if cells.size != header.names.size {
+    fail Mistake { message: "expected {header.names.size} cells, but found {cells.size}" }
+  }
+
+  name = cells[header.section]
   if name.is_empty() { fail Mistake { message: "the section has no name" } }
   refuse_total(name, "row", "section")
 
-  date = parse_date(cells[columns.year])
-  counts = columns.styles.map(column => parse_count(cells[column], header[column]))
+  date = parse_date(cells[header.year])
+  counts = header.styles.map(column => parse_count(cells[column], header.names[column]))
   stones = counts.sum()
   if stones == 0 {
     fail Mistake { message: "section \"{name}\" has no stones, so it can't be placed" }
@@ -206,4 +208,28 @@ fn parse_count(cell: Str, style: Str) -> Count {
   if cell.is_empty() { return 0 }
   if cell.to_int() is some(number) and Count.of(number) is some(count) { return count }
   fail Mistake { message: "\"{style}\" must be a whole number from 0 to a billion, not \"{cell}\"" }
+}
+
+fn refuse_lone_section(listed: [Listed]) {
+  claim if succeeds { can_be_placed(listed.map(each => each.section)) }
+
+  if listed.size == 1 { return }
+  lone = listed.first_where(each => each.section.is_lone(listed)) else return
+  advice = "so give it a date or remove its row"
+  message = "section \"{lone.section.name}\" shares no style with the others, {advice}"
+  fail Mistake { message }.on_line(lone.line)
+}
+
+// It would fit at either end of any order, and so put all of the others under its bracket.
+fn Section.is_lone(self, listed: [Listed]) -> Bool {
+  @date == undated
+    and not listed.any(other => other.section.name != @name and @shares_style(other.section))
+}
+
+fn Section.shares_style(self, other: Section) -> Bool {
+  for style, count in @counts {
+    if count > 0 and other.counts[style] > 0 { return true }
+  }
+
+  false
 }
