@@ -1,10 +1,10 @@
 import ./doubt { Percent }
-import ./survey
+import ./helpers { chart_of }
 
 // The dates of B and C point the right way, but their counts are close enough to cross.
 fn weakly_dated(tolerance: Percent, seed: Int = 1) -> Chart {
-  counted = survey.parse("section,year,Urn,Skull\nA,,10,90\nB,1750,48,52\nC,1751,54,46\nD,,90,10")
-  chart.arrange(counted, Settings { seed, resamples: 50, tolerance })
+  file = "section,year,Urn,Skull\nA,,10,90\nB,1750,48,52\nC,1751,54,46\nD,,90,10"
+  chart_of(file, seed, resamples: 50, tolerance: tolerance)
 }
 
 test "the warning needs more upside-down resamples than the tolerance" {
@@ -19,8 +19,8 @@ test "the warning needs more upside-down resamples than the tolerance" {
 }
 
 fn note_on_dates(one: Str, other: Str) -> Text {
-  counted = survey.parse("section,year,Urn,Skull\nA,,10,90\nB,{one},50,50\nC,{other},90,10")
-  notes(chart.arrange(counted, Settings { seed: 1, resamples: 1, tolerance: 5 }))[0]
+  file = "section,year,Urn,Skull\nA,,10,90\nB,{one},50,50\nC,{other},90,10"
+  notes(chart_of(file, resamples: 1))[0]
 }
 
 test "different dates that give no direction are said to overlap" {
@@ -38,22 +38,20 @@ test "one date isn't said to overlap itself, however it's written" {
 }
 
 test "a share of the resamples is rounded up" {
-  counted = survey.parse("section,year,Urn\nA,,1")
-  arranged = chart.arrange(counted, Settings { seed: 1, resamples: 300, tolerance: 5 })
+  file = "section,year,Urn\nA,,1"
+  arranged = chart_of(file, resamples: 300)
   expect [1, 15, 16, 300].map(times => share_of_resamples(times, arranged))
     == ["1%", "5%", "6%", "100%"]
 }
 
 test "the subtitle counts the sections, the stones and the known dates" {
-  counted = survey.parse("section,year,Urn,Skull\nA,,1000,1\nB,1750,20,30\nC,,0,4")
-  expect subtitle(chart.arrange(counted, Settings { seed: 1, resamples: 1, tolerance: 5 }))
-    == "3 sections · 1,055 stones · 1 known date"
+  file = "section,year,Urn,Skull\nA,,1000,1\nB,1750,20,30\nC,,0,4"
+  expect subtitle(chart_of(file, resamples: 1)) == "3 sections · 1,055 stones · 1 known date"
 }
 
 test "spans and bounds count as known dates" {
-  counted = survey.parse("section,year,Urn\nA,1700-1800,1\nB,after 1750,1\nC,before 1900,1\nD,,1")
-  expect subtitle(chart.arrange(counted, Settings { seed: 1, resamples: 1, tolerance: 5 }))
-    == "4 sections · 4 stones · 3 known dates"
+  file = "section,year,Urn\nA,1700-1800,1\nB,after 1750,1\nC,before 1900,1\nD,,1"
+  expect subtitle(chart_of(file, resamples: 1)) == "4 sections · 4 stones · 3 known dates"
 }
 
 test "the note on brackets names the settings, and says if there are none" {

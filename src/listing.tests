@@ -1,14 +1,11 @@
 import csv
-import ./chart { Settings }
 import ./doubt { Percent }
+import ./helpers { chart_of, table_of }
 import ./picture { Tallies, Tally, beside, content, elements, file_of, is_level, length, uprights }
-import ./survey
 
 // Returns the lines below the header.
 fn lines_of(rows: Str, tolerance: Percent = 5) -> List<Text> {
-  counted = survey.parse("section,year,Skull,Cherub,Urn\n{rows}")
-  text = write(chart.arrange(counted, Settings { seed: 1, resamples: 200, tolerance }))
-  text.lines()[1..].map(line => "{line}")
+  table_of("section,year,Skull,Cherub,Urn\n{rows}", tolerance)
 }
 
 test "undated sections get the years around them, and names are quoted" {
@@ -94,8 +91,7 @@ type Tenths = Int where 0 <= it <= 5
 test "the table says what the chart shows" (tallies: Tallies, tenths: Tenths, seed: u8) {
   // With so few urns, many sections are in doubt.
   file = file_of(tallies.map(tally => Tally { ..tally, urns: tally.urns % 20 }))
-  found =
-    chart.arrange(survey.parse(file), Settings { seed, resamples: 20, tolerance: 10 * tenths })
+  found = chart_of(file, seed, tolerance: 10 * tenths)
   expect_agreement(found)
   if found.with_top(found.rows[tallies.size - 1].section) is some(turned) {
     expect_agreement(turned)

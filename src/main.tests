@@ -5,6 +5,7 @@ import server/scenarios {
   CommandResult, check_all_or_nothing, main_host, read_file, read_file_bytes, run_command,
   write_file,
 }
+import ./helpers { chart_of }
 
 const counts = "section,year,Skull,Cherub,Urn\nA,,5,90,5\nB,1820,0,10,90\nC,1720,90,10,0\n"
 
@@ -155,9 +156,8 @@ test "the resampling can be set, within its ranges" with scenarios {
 
 test "the chart is drawn with the options that were given" with scenarios {
   with_tool(() => {
-    settings = chart.Settings { seed: -9, resamples: 30, tolerance: 12 }
     expect run_command("counts.csv --seed -9 --resamples 30 --tolerance 12 --title Hill").stdout
-      == picture.draw(chart.arrange(survey.parse(counts), settings), "Hill")
+      == picture.draw(chart_of(counts, seed: -9, resamples: 30, tolerance: 12), "Hill")
   })
 }
 
@@ -360,7 +360,7 @@ test "the table and the chart are worked out alike, with the options that were g
     doubtful = "section,year,Urn,Skull\nA,,1,9\nB,1750,4,5\nC,after 1751,5,4\nD,,9,1\nE,,9,1"
     (seed, resamples, tolerance) = (each(-9, 4), each(1, 30), each(0, 60))
     command = "- --seed {seed} --resamples {resamples} --tolerance {tolerance} --title Hill"
-    arranged = chart.arrange(survey.parse(doubtful), chart.Settings { seed, resamples, tolerance })
+    arranged = chart_of(doubtful, seed, resamples, tolerance)
     expect run_command(command, input: doubtful).stdout == picture.draw(arranged, "Hill")
     expect run_command("{command} --table", input: doubtful).stdout == listing.write(arranged)
   })

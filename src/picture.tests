@@ -1,13 +1,7 @@
 // These tests read the finished SVG back, as a person would read the chart.
-import ./chart { Settings }
-import ./survey
+import ./helpers { chart_of }
 
-fn drawing_of(file: Str) -> Text {
-  draw(
-    chart.arrange(survey.parse(file), Settings { seed: 1, resamples: 20, tolerance: 5 }),
-    "Title",
-  )
-}
+fn drawing_of(file: Str) -> Text { draw(chart_of(file), "Title") }
 
 // Returns the elements that have this class. Each is on a line of its own.
 pub fn elements(drawing: Str, class: Str) -> List<Str> {
@@ -175,8 +169,7 @@ test "each bar, percentage and spindle stands under its own style" (tallies: Tal
 }
 
 test "no bar runs into another, and every note is on the page in full" (tallies: Tallies) {
-  arranged =
-    chart.arrange(survey.parse(file_of(tallies)), Settings { seed: 1, resamples: 20, tolerance: 5 })
+  arranged = chart_of(file_of(tallies))
   drawing = draw(arranged, "Title")
   bars = elements(drawing, "bar").sorted_by(bar => (length(bar, "y"), length(bar, "x")))
   for at in 1..bars.size {
@@ -222,8 +215,7 @@ test "the Year column is as wide as its dates" {
 test "an estimate stands in its own column, where it says more than the known date" (
   tallies: Tallies,
 ) {
-  arranged =
-    chart.arrange(survey.parse(file_of(tallies)), Settings { seed: 1, resamples: 20, tolerance: 5 })
+  arranged = chart_of(file_of(tallies))
   drawing = draw(arranged, "Title")
   labels = elements(drawing, "section").sorted_by(label => length(label, "y"))
   for row, label in labels {
@@ -284,8 +276,7 @@ test "a bracket spans just the sections in doubt" {
 test "each bracket spans its own rows, beside its own figure" (tallies: Tallies, tolerance: Few) {
   // With so few urns, many sections are in doubt.
   file = file_of(tallies.map(tally => Tally { ..tally, urns: tally.urns % 5 }))
-  arranged =
-    chart.arrange(survey.parse(file), Settings { seed: 1, resamples: 20, tolerance: 5 * tolerance })
+  arranged = chart_of(file, tolerance: 5 * tolerance)
   expect brackets_in(draw(arranged, "Title")) == arranged.brackets
 }
 
@@ -340,8 +331,7 @@ test "a chart that's turned over says the same, from the other end" (
     urns: tally.urns % 20,
   })
 
-  settings = Settings { seed, resamples: 20, tolerance: 5 * tolerance }
-  found = chart.arrange(survey.parse(file_of(tallies)), settings)
+  found = chart_of(file_of(tallies), seed, tolerance: 5 * tolerance)
   bottom = tallies.size - 1
   turned = found.with_top(found.rows[bottom].section) else panic("it has no direction")
   (upright, drawing) = (draw(found, "Title"), draw(turned, "Title"))

@@ -2,15 +2,9 @@
 import random { Rng }
 import ./chart { Settings }
 import ./dates { Date, Year }
-import ./listing
+import ./helpers { table_of }
 import ./spindles { Shares }
 import ./survey
-
-// Returns the table below its header, as the command's default options give it.
-fn table_of(file: Str) -> Text {
-  arranged = chart.arrange(survey.parse(file), Settings { seed: 1, resamples: 200, tolerance: 5 })
-  listing.write(arranged).lines()[1..].join("\n")
-}
 
 test "plain stones that slowly fade put no section in doubt" {
   file = """
@@ -46,7 +40,7 @@ test "plain stones that slowly fade put no section in doubt" {
     13,S13,1000,,1790,,,oldest first
     14,S14,1000,,1790,,,oldest first
     """
-  expect table_of(file) == expected
+  expect table_of(file).join("\n") == expected
 }
 
 test "plain stones don't turn over the start of a long run of carved styles" {
@@ -119,7 +113,7 @@ test "plain stones don't turn over the start of a long run of carved styles" {
     31,S31,1000,,1910,,,oldest first
     32,S32,1000,,1910,,,oldest first
     """
-  expect table_of(file) == expected
+  expect table_of(file).join("\n") == expected
 }
 
 test "three periods that share no style get no bracket" {
@@ -158,7 +152,7 @@ test "three periods that share no style get no bracket" {
     14,C4,1000,,1810,,,oldest first
     15,C5,1000,,1810,,,oldest first
     """
-  expect table_of(file) == expected
+  expect table_of(file).join("\n") == expected
 }
 
 test "five periods that are dated in the middle are each the right way up" {
@@ -227,7 +221,7 @@ test "five periods that are dated in the middle are each the right way up" {
     29,E5,1000,,1915,,,oldest first
     30,E6,1000,,1915,,,oldest first
     """
-  expect table_of(file) == expected
+  expect table_of(file).join("\n") == expected
 }
 
 test "a period that could go either way up is bracketed, and the others aren't" {
@@ -268,7 +262,7 @@ test "a period that could go either way up is bracketed, and the others aren't" 
     15,C4,1000,,1810,,,oldest first
     16,C5,1000,,1810,,,oldest first
     """
-  expect table_of(file) == expected
+  expect table_of(file).join("\n") == expected
 }
 
 // The rest of the cemeteries are drawn. Their sections are listed in their true order, in which no
@@ -330,7 +324,7 @@ fn two_rows(size: Size, edit rng: Rng) -> List<Size> {
 }
 
 // Each section is named by its true row. They're shuffled, so that the search can't begin from it.
-fn chart_of(plots: [Plot], resamples: chart.Resamples, edit rng: Rng) -> chart.Chart {
+fn shuffled_chart(plots: [Plot], resamples: chart.Resamples, edit rng: Rng) -> chart.Chart {
   var sections = List.filled_by(plots.size, row => survey.Section {
     name: "{row}",
     date: Date { first: plots[row].year, last: plots[row].year },
@@ -347,7 +341,7 @@ fn expect_sure(plots: [Plot], edit rng: Rng) {
   shares = Shares.of(plots.map(plot => plot.counts))
   expect shares.dips(List.filled_by(plots.size, row => row)) == 0
 
-  arranged = chart_of(plots, 8, edit rng)
+  arranged = shuffled_chart(plots, 8, edit rng)
   expect arranged.rows.map(row => row.section.name) == List.filled_by(plots.size, row => "{row}")
   expect arranged.brackets == [] and arranged.backward_trials == 0
 }
@@ -390,6 +384,6 @@ test "a period with only one date is bracketed, and the others aren't" (
   rows = List<Size>.filled_by(plots.size, row => row).filter(row => plots[row].counts[style] > 0)
   plots[rows.filter(row => plots[row].year is not none)[rng.below(2)]].year = none
 
-  brackets = chart_of(plots, 30, edit rng).brackets
+  brackets = shuffled_chart(plots, 30, edit rng).brackets
   expect brackets.map(bracket => (bracket.first, bracket.last)) == [(rows[0], rows[rows.size - 1])]
 }
