@@ -1,7 +1,8 @@
 import csv
 import ./doubt { Percent }
 import ./helpers { chart_of, table_of }
-import ./picture { Tallies, Tally, beside, content, elements, file_of, is_level, length, uprights }
+import ./picture { Tallies, Tally, file_of }
+import ./svg_reader { beside, content, elements, is_level, section_labels, uprights }
 
 // Returns the lines below the header.
 fn lines_of(rows: Str, tolerance: Percent = 5) -> List<Text> {
@@ -100,7 +101,7 @@ test "the table says what the chart shows" (tallies: Tallies, tenths: Tenths, se
 
 fn expect_agreement(arranged: Chart) {
   drawing = picture.draw(arranged, "Title")
-  labels = elements(drawing, "section").sorted_by(label => length(label, "y"))
+  labels = section_labels(drawing)
   notes = elements(drawing, "note").map(content).join(" ")
   direction = if elements(drawing, "arrow").is_empty() {
     "unknown"

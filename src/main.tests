@@ -6,6 +6,7 @@ import server/scenarios {
   write_file,
 }
 import ./helpers { chart_of }
+import ./svg_reader { content, elements }
 
 const counts = "section,year,Skull,Cherub,Urn\nA,,5,90,5\nB,1820,0,10,90\nC,1720,90,10,0\n"
 
@@ -560,8 +561,7 @@ test "--top turns the brackets and the styles over too" with scenarios {
 
     expect run_command("- --top Knoll -o chart.svg", input: file) == CommandResult {}
     saved = read_file("chart.svg") else panic("the chart was saved")
-    expect picture.elements(saved, "style").map(picture.content)
-      == ["Skull", "Cherub", "Urn", "Obelisk"]
+    expect elements(saved, "style").map(content) == ["Skull", "Cherub", "Urn", "Obelisk"]
   })
 }
 

@@ -1,33 +1,10 @@
-// These tests read the finished SVG back, as a person would read the chart.
+// These tests go by what the finished SVG shows.
 import ./helpers { chart_of }
+import ./svg_reader {
+  attribute, beside, content, elements, figure, is_level, length, nearest, section_labels, uprights,
+}
 
 fn drawing_of(file: Str) -> Text { draw(chart_of(file), "Title") }
-
-// Returns the elements that have this class. Each is on a line of its own.
-pub fn elements(drawing: Str, class: Str) -> List<Str> {
-  drawing.lines()
-    .filter(line => attribute(line, "class") is some(names) and names.words().has(class))
-}
-
-fn attribute(element: Str, name: Str) -> Str? {
-  rest = try element.cut_text(" {name}='").1
-  rest.cut('\'').0
-}
-
-pub fn length(element: Str, name: Str) -> F64 {
-  attribute(element, name)?.to_float() else panic("the element has that length")
-}
-
-pub fn content(element: Str) -> Str {
-  rest = element.cut('>').1 else panic("the element has content")
-  rest.cut('<').0
-}
-
-// Returns the texts of this class that are level with `label`, from left to right.
-pub fn beside(drawing: Str, label: Str, class: Str) -> List<Str> {
-  level = elements(drawing, class).filter(element => length(element, "y") == length(label, "y"))
-  level.sorted_by(element => length(element, "x")).map(content)
-}
 
 type Few = Int where 0 <= it <= 9
 
@@ -57,7 +34,7 @@ pub fn file_of(tallies: [Tally]) -> Text {
 
 test "what's printed keeps the rules" (tallies: Tallies) {
   drawing = drawing_of(file_of(tallies))
-  labels = elements(drawing, "section").sorted_by(label => length(label, "y"))
+  labels = section_labels(drawing)
   expect labels.map(content).sorted().join("") == "01234567"[..tallies.size]
 
   var above = List<Dating>(), is_anchored = false
@@ -82,44 +59,9 @@ test "what's printed keeps the rules" (tallies: Tallies) {
 // Lengths are written to two decimal places.
 fn is_near(one: F64, other: F64) -> Bool { (one - other).abs() < 0.02 }
 
-// True if a label's baseline lies between these heights.
-pub fn is_level(label: Str, top: F64, bottom: F64) -> Bool { top < length(label, "y") < bottom }
-
-fn figure(label: Str) -> F64 {
-  content(label).strip_suffix("%")?.to_float() else panic("the label is a percentage")
-}
-
-// Returns the heading that a label is most nearly under.
-fn nearest(headings: [Str], label: Str) -> Str {
-  headings.min_by(heading => (length(heading, "x") - length(label, "x")).abs())
-    else panic("there's a heading")
-}
-
-const commands = ascii_set("MCHVZ")
-
-// Returns a path's upright strokes, each as its x, its top and its bottom.
-pub fn uprights(path: Str) -> List<(F64, F64, F64)> {
-  steps = attribute(path, "d") else panic("a path has steps")
-  var strokes = List<(F64, F64, F64)>(), x = 0.0, y = 0.0
-  for step in steps.words() {
-    (first, second) = step.trim_chars(commands).cut(',')
-    if first.to_float() is some(value) {
-      if step.starts_with("V") {
-        strokes.push((x, min(y, value), max(y, value)))
-        y = value
-      } else {
-        x = value
-        y = second?.to_float() else y
-      }
-    }
-  }
-
-  strokes
-}
-
 // This goes by where things are on the page, and takes its numbers from the file alone.
 fn expect_own_styles(drawing: Str, tallies: [Tally]) {
-  labels = elements(drawing, "section").sorted_by(label => length(label, "y"))
+  labels = section_labels(drawing)
   rows = labels.map(label => {
     tally = tallies[content(label).to_int() else panic("sections are named by number")]
     [tally.skulls, tally.cherubs, Int(tally.urns) + 1]
@@ -217,7 +159,7 @@ test "an estimate stands in its own column, where it says more than the known da
 ) {
   arranged = chart_of(file_of(tallies))
   drawing = draw(arranged, "Title")
-  labels = elements(drawing, "section").sorted_by(label => length(label, "y"))
+  labels = section_labels(drawing)
   for row, label in labels {
     (known, years) = (beside(drawing, label, "year").join(""), arranged.estimates[row].text())
     expect beside(drawing, label, "inferred").join("|") == if years == known { "" } else { years }
@@ -282,7 +224,7 @@ test "each bracket spans its own rows, beside its own figure" (tallies: Tallies,
 
 // The chart has to be from 20 resamples.
 fn brackets_in(drawing: Str) -> List<Bracket> {
-  labels = elements(drawing, "section").sorted_by(label => length(label, "y"))
+  labels = section_labels(drawing)
 
   var seen = List<Bracket>(), lines = List<(F64, F64, F64)>()
   for path in elements(drawing, "bracket") {
@@ -312,7 +254,7 @@ fn brackets_in(drawing: Str) -> List<Bracket> {
 
 // Returns what each row says, from the top down, with its percentages in order of size.
 fn rows_in(drawing: Str) -> List<Text> {
-  elements(drawing, "section").sorted_by(label => length(label, "y")).map(label => {
+  section_labels(drawing).map(label => {
     ["section", "year", "inferred", "percent", "stones", "few"]
       .map(class => beside(drawing, label, class).sorted().join(" "))
       .join("|")
