@@ -1,7 +1,8 @@
 import csv
+import ./cemeteries { Tallies, Tally, file_of }
 import ./doubt { Percent }
 import ./helpers { chart_of, table_of }
-import ./picture { Tallies, Tally, file_of }
+import ./picture
 import ./svg_reader { beside, content, elements, is_level, section_labels, uprights }
 
 // Returns the lines below the header.

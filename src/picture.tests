@@ -1,36 +1,11 @@
 // These tests go by what the finished SVG shows.
+import ./cemeteries { Dating, Few, Tallies, Tally, file_of }
 import ./helpers { chart_of }
 import ./svg_reader {
   attribute, beside, content, elements, figure, is_level, length, nearest, section_labels, uprights,
 }
 
 fn drawing_of(file: Str) -> Text { draw(chart_of(file), "Title") }
-
-type Few = Int where 0 <= it <= 9
-
-// An open end is beyond every year.
-table Dating  | cell: Str     | first: Int | last: Int {
-  unknown     | ""            | 0          | 10_000
-  early       | "1700"        | 1700       | 1700
-  middle      | "1750"        | 1750       | 1750
-  far         | "9999"        | 9999       | 9999
-  span        | "1700-1760"   | 1700       | 1760
-  lower_bound | "after 1750"  | 1750       | 10_000
-  upper_bound | "before 1749" | 0          | 1749
-}
-
-pub data Tally { date: Dating, skulls: Few, cherubs: Few, urns: u16 }
-pub type Tallies = List<Tally> where 1 <= it.size <= 8
-
-// The sections are named by number.
-pub fn file_of(tallies: [Tally]) -> Text {
-  var file = "section,year,Skull,Cherub,Urn\n"
-  for at, tally in tallies {
-    file.add("{at},{tally.date.cell},{tally.skulls},{tally.cherubs},{Int(tally.urns) + 1}\n")
-  }
-
-  file
-}
 
 test "what's printed keeps the rules" (tallies: Tallies) {
   drawing = drawing_of(file_of(tallies))

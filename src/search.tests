@@ -1,4 +1,5 @@
 import random
+import ./cemeteries { periods_of }
 import ./dates { NearYear, between, in_years, undated }
 import ./survey { Count, Counts }
 
@@ -145,24 +146,13 @@ test "each of the cheapest rows is as likely to be picked" {
   for row in [2, 3, 5] { expect 900 < picks[row] < 1100 }
 }
 
-// Returns periods of this many sections each, which share no style.
-fn periods_of(sizes: [Size]) -> Shares {
-  var sections = List<Counts>()
-  for period, size in sizes {
-    for row in 0..size {
-      var counts = List<Count>.filled(2 * sizes.size, 0)
-      (counts[2 * period], counts[2 * period + 1]) = (size - row, row + 1)
-      sections.push(counts)
-    }
-  }
-
-  Shares.of(sections)
-}
+// With 420 stones, periods of up to six sections change in exactly even steps.
+fn period_shares(sizes: [Size]) -> Shares { Shares.of(periods_of(sizes, stones: 420)) }
 
 test "a period that's upside down around its dates is turned over" {
   dates = in_years([none, none, 1700, 1701, none, none, 1750, 1751])
   var rng = random.new(each(1..5))
-  expect settle_blocks([5, 4, 2, 3, 1, 0, 6, 7], periods_of([6, 2]), dates, edit rng)
+  expect settle_blocks([5, 4, 2, 3, 1, 0, 6, 7], period_shares([6, 2]), dates, edit rng)
     == [0, 1, 2, 3, 4, 5, 6, 7]
 }
 
@@ -170,10 +160,11 @@ test "a block that fits in several places goes to each of them, either way up" {
   dates = in_years([1700, 1701, 1750, 1751, none, none])
   var seen = Set<List<Size>>(), rng = random.new(1)
   for _ in 0..100 {
-    seen.add(settle_blocks([0, 1, 2, 3, 4, 5], periods_of([2, 2, 2]), dates, edit rng))
+    seen.add(settle_blocks([0, 1, 2, 3, 4, 5], period_shares([2, 2, 2]), dates, edit rng))
   }
 
-  expect seen == Set.of(all_orders(dates).filter(order => periods_of([2, 2, 2]).dips(order) == 0))
+  expect seen
+    == Set.of(all_orders(dates).filter(order => period_shares([2, 2, 2]).dips(order) == 0))
   expect seen.size == 6
 }
 
@@ -194,7 +185,7 @@ test "moving a block keeps the dates, and never adds to the dips" (
 }
 
 test "a lead only replaces the order that was found if it's better" {
-  (shares, dates) = (periods_of([3]), in_years([none, none, none]))
+  (shares, dates) = (period_shares([3]), in_years([none, none, none]))
   var rng = random.new(each(1..9))
   expect best_from_leads([2, 1, 0], [[0, 1, 2]], shares, dates, edit rng) == [2, 1, 0]
   expect shares.dips(best_from_leads([1, 2, 0], [[0, 1, 2]], shares, dates, edit rng)) == 0
@@ -204,11 +195,11 @@ test "an order that's grown keeps each period around its own dates" {
   dates =
     List.filled_by(60, row => if row % 6 is 2 | 3 { Date.in_year(1700 + row) } else { undated })
   var rng = random.new(each(1..5))
-  expect grow(periods_of(List.filled(10, 6)), dates, edit rng) == List.filled_by(60, row => row)
+  expect grow(period_shares(List.filled(10, 6)), dates, edit rng) == List.filled_by(60, row => row)
 }
 
 test "sections take their turns outward from the dated ones" {
   var rng = random.new(each(1..5))
   dates = in_years([none, none, none, 1700])
-  expect outward_from_dates(periods_of([4]), dates, edit rng) == [3, 2, 1, 0]
+  expect outward_from_dates(period_shares([4]), dates, edit rng) == [3, 2, 1, 0]
 }

@@ -1,5 +1,6 @@
 // Cemeteries whose right order is known, and which are hard for the search.
 import random { Rng }
+import ./cemeteries { periods_of }
 import ./chart { Settings }
 import ./dates { Date, Year }
 import ./helpers { table_of }
@@ -291,31 +292,34 @@ fn with_plain(plots: [Plot], trend: Trend, between: Size) -> List<Plot> {
 
 // Each style gives way to the next over two sections. Two of all the sections are dated.
 fn run_of_styles(size: Size, edit rng: Rng) -> List<Plot> {
-  dated = two_rows(size, edit rng)
-  List.filled_by(size, row => {
+  sections = List<survey.Counts>.filled_by(size, row => {
     var counts = List<survey.Count>.filled((size + 3) / 2, 0)
     counts[row / 2] = if row % 2 == 0 { stones * 3 / 4 } else { stones / 4 }
     counts[row / 2 + 1] = stones - counts[row / 2]
-    Plot { year: if dated.has(row) { Year(1700 + row) } else { none }, counts }
+    counts
   })
+
+  with_years(sections, two_rows(size, edit rng))
 }
 
-// Each period has from three to six sections, of which two are dated. It has two styles of its own,
-// one of which gives way to the other.
-fn run_of_periods(periods: Size, edit rng: Rng) -> List<Plot> {
-  var plots = List<Plot>()
-  for period in 0..periods {
+// Each period has from three to six sections, of which two are dated.
+fn dated_periods(periods: Size, edit rng: Rng) -> List<Plot> {
+  var sizes = List<Size>(), dated = List<Size>()
+  for _ in 0..periods {
     size = 3 + rng.below(4)
-    dated = two_rows(size, edit rng)
-    for row in 0..size {
-      var counts = List<survey.Count>.filled(2 * periods, 0)
-      counts[2 * period + 1] = stones * (row + 1) / (size + 1)
-      counts[2 * period] = stones - counts[2 * period + 1]
-      plots.push(Plot { year: if dated.has(row) { Year(1700 + plots.size) } else { none }, counts })
-    }
+    dated.append(two_rows(size, edit rng).map(row => sizes.sum() + row))
+    sizes.push(size)
   }
 
-  plots
+  with_years(periods_of(sizes, stones), dated)
+}
+
+// Gives each of the `dated` rows a year that agrees with the order.
+fn with_years(sections: [survey.Counts], dated: [Size]) -> List<Plot> {
+  List.filled_by(sections.size, row => Plot {
+    year: if dated.has(row) { Year(1700 + row) } else { none },
+    counts: sections[row],
+  })
 }
 
 fn two_rows(size: Size, edit rng: Rng) -> List<Size> {
@@ -366,7 +370,7 @@ test "periods with two dates each get their true order and no bracket" (
 ) {
   set_time_limit(120s)
   var rng = random.new(seed)
-  plots = run_of_periods(periods, edit rng)
+  plots = dated_periods(periods, edit rng)
 
   // If the plain stones peaked inside a period, they could make its own styles dip.
   third = plots.find_where(plot => plot.counts[4] > 0) else panic("there's a third period")
@@ -379,7 +383,7 @@ test "a period with only one date is bracketed, and the others aren't" (
   seed: u16,
 ) {
   set_time_limit(120s)
-  var rng = random.new(seed), plots = run_of_periods(periods, edit rng)
+  var rng = random.new(seed), plots = dated_periods(periods, edit rng)
   style = rng.below(2 * periods)
   rows = List<Size>.filled_by(plots.size, row => row).filter(row => plots[row].counts[style] > 0)
   plots[rows.filter(row => plots[row].year is not none)[rng.below(2)]].year = none

@@ -276,41 +276,43 @@ test "a longer name is accepted, even if its figures are the totals" (spelling: 
   expect survey.sections.has(Section { name, date: undated, counts: [5, 7, 12] })
 }
 
-table Dating | cell: Str {
-  blank      | ""
-  spaces     | "  "
-  year       | "1790"
-  span       | "1000-9999"
-  bound      | "after 1000"
+table YearCell | cell: Str {
+  blank        | ""
+  spaces       | "  "
+  year         | "1790"
+  span         | "1000-9999"
+  bound        | "after 1000"
 }
 
 // Most sections have one style of the five, and some have one stone of a second.
 type Style = Int where 0 <= it < 5
-data Plot { dating: Dating, style: Style, stray: Style? }
-type Plots = List<Plot> where 1 <= it.size <= 6
+data SparseRow { year: YearCell, style: Style, stray: Style? }
+type SparseRows = List<SparseRow> where 1 <= it.size <= 6
 
-test "the first undated section that shares no style is refused, and no other is" (plots: Plots) {
+test "the first undated section that shares no style is refused, and no other is" (
+  rows: SparseRows,
+) {
   var file = "section,year,A,B,C,D,E\n", holders = [0; 5]
-  for at, plot in plots {
+  for at, row in rows {
     var cells: List<Text> = ["", "0", "", "0", ""]
-    if plot.stray is some(style) { cells[style] = "1" }
-    cells[plot.style] = "60"
+    if row.stray is some(style) { cells[style] = "1" }
+    cells[row.style] = "60"
     for style, cell in cells {
       if cell is "1" | "60" { holders[style] += 1 }
     }
 
     // The names sort the other way, and the blank lines are counted too.
-    file.add("\nPlot {9 - at},{plot.dating.cell},{cells.join(",")}\n")
+    file.add("\nPlot {9 - at},{row.year.cell},{cells.join(",")}\n")
   }
 
-  lone = plots.find_where(plot => {
-    plot.dating is :blank | :spaces
-      and holders[plot.style] == 1
-      and holders[plot.stray else plot.style] == 1
+  lone = rows.find_where(row => {
+    row.year is :blank | :spaces
+      and holders[row.style] == 1
+      and holders[row.stray else row.style] == 1
   })
 
   expect refusal(file)
-    == if plots.size > 1 and lone is some(at) {
+    == if rows.size > 1 and lone is some(at) {
       "line {2 * at + 3}: section \"Plot {9 - at}\" {lone_advice}"
     } else {
       ""
