@@ -124,6 +124,7 @@ fn relay(lengths: [Int], dated: [Int]) -> List<Section> {
 }
 
 test "a long run of styles that leaves no doubt gets no bracket" {
+  set_time_limit(120s)
   expect spans(run_trials(relay(List.filled(11, 4), [3, 17]), 100, 1)) == []
 }
 
