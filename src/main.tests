@@ -44,6 +44,9 @@ const three_sections_chart: [u8] = embed "fixtures/three-sections.svg"
 
 const sample_counts: [u8] = embed "../samples/old-hill.csv"
 const sample_chart: [u8] = embed "../samples/old-hill.svg"
+const example_counts: Str = embed "../samples/small.csv"
+const example_chart: Str = embed "../samples/small.svg"
+const readme: Str = embed "../README.md"
 
 // The command line and the chart.
 
@@ -98,11 +101,23 @@ test "a small chart is drawn exactly, with its estimate, its star and an escaped
   })
 }
 
-// After a change that's meant to alter the chart, make it again with README.md's command.
+// After a change that's meant to alter the chart, save the charts in samples/ again, with the
+// titles that these two tests give.
 test "the sample's chart is the one in README.md" with scenarios {
   with_tool(() => {
     printed = run_command("- --title 'Old Hill Burying Ground'", input: sample_counts).stdout
     expect printed.bytes == sample_chart
+  })
+}
+
+test "README.md's example gives the chart and the table that it shows" with scenarios {
+  with_tool(() => {
+    write_file("small.csv", example_counts)
+    expect run_command("small.csv --title 'Old Hill' -o small.svg") == CommandResult {}
+    expect read_file("small.svg") == example_chart
+    for shown in [example_counts, run_command("small.csv --table").stdout] {
+      expect readme.contains("\n\n    {shown.lines().join("\n    ")}\n\n")
+    }
   })
 }
 
