@@ -12,7 +12,7 @@ import ./spindles { Share, Shares, is_outline, is_share }
 import ./survey { Section, Survey }
 
 // The chart's search only runs once, so it can afford far more starts than a resample's. A quarter
-// of them are for unfolding long runs, and this leaves a round 100 or so for the other kinds. It
+// of them are for unfolding long runs, and this leaves about 100 for the other kinds. It
 // isn't finely tuned, but another number can change the chart that a seed gives.
 const starts = 140
 
